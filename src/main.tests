@@ -1,0 +1,64 @@
+// These tests run the real main on a simulated network and clock.
+import server/scenarios { checkpoint, send_sigterm, wait, write_bytes }
+
+fn with_relay(scenario: fn()) {
+  scenarios.run(main, settings: ["--listen", "127.0.0.1:8090"], scenario)
+}
+
+// Sends text on the named connection, and returns what comes back. That takes about 100 ms.
+fn send(client: Str, text: Str) -> Text { write_bytes(client, text, 100ms).bytes().utf8_lossy() }
+
+// Replaces each number of two or more digits, which here is always a time, with `T`.
+fn without_times(text: Str) -> Text {
+  var masked = ""
+  for run in text.char_list().chunks_by(c => c.is_digit()) {
+    masked.add(if run.size >= 2 and run[0].is_digit() { "T" } else { Text.from_chars(run) })
+  }
+
+  masked
+}
+
+fn talk(client: Str, text: Str) -> Text { without_times(send(client, text)) }
+
+// The relay has been up for long enough that `without_times` recognizes every time.
+fn with_running_relay(scenario: fn()) {
+  with_relay(() => {
+    wait(1s)
+    scenario()
+  })
+}
+
+test "an operator is welcomed, and can ask for the status" with scenarios {
+  with_running_relay(() => {
+    expect talk("op", "OPERATOR\r\n") == "WELCOME T\n"
+    expect talk("op", "\nSTA") == ""
+    expect talk("op", "TUS\n") == "STATUS clock=T\n"
+  })
+}
+
+test "a client that doesn't begin with a greeting is turned away" with scenarios {
+  with_relay(() => {
+    reply = write_bytes("browser", "POST / HTTP/1.1\r\n\r\nOPERATOR\nSTATUS\n", 1s)
+    expect reply.bytes() == "ERROR bad_greeting\n"
+    expect reply.is_closed()
+  })
+}
+
+test "after the greeting, a bad line is refused and the connection carries on" with scenarios {
+  with_running_relay(() => {
+    _ = send("op", "OPERATOR\n")
+    expect talk("op", "DANCE\n") == "ERROR bad_command\n"
+    expect talk("op", "STATUS".pad_end(1024) + "\n") == "ERROR line_too_long\n"
+    expect talk("op", "STATUS".pad_end(1023) + "\n") == "STATUS clock=T\n"
+  })
+}
+
+test "a shutdown closes the connections and exits with 0" with scenarios {
+  with_relay(() => {
+    _ = send("op", "OPERATOR\n")
+    since = checkpoint()
+    send_sigterm()
+    expect since.exit_codes() == [0]
+    expect write_bytes("op", "", 1s).is_closed()
+  })
+}

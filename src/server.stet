@@ -1,0 +1,105 @@
+// The event loop, which connects the relay to its sockets and its clock.
+import conns { Conns }
+import net
+import streams { LineReader }
+import tasks
+import ./program_time { Time }
+import ./protocol
+import ./relay { ClientId, Relay }
+
+const limits = conns.Limits {
+  max_connections: 256,
+  max_unsent_bytes: 1 << 20,
+  write_timeout: 30s,
+  idle_timeout: forever,  // A relief writer or an encoder may rightly be silent for hours.
+}
+
+type Server {
+  started: MonotonicTime,
+  relay: Relay = Relay(),
+  connections: Conns<ClientId> = Conns.new(limits),
+  readers: Map<ClientId, LineReader> = Map(),  // There's one for each connection.
+  last_id: ClientId = 0,
+}
+
+// Serves the listener's clients until the task is canceled.
+pub fn serve(take listener: net.Conn) {
+  var server = Server { started: Clock.monotonic() }
+  while not tasks.is_canceled() {
+    server.connections.wait_and_accept([listener.id()])
+    while server.connections.next() is some(event) { server.handle(event) }
+  }
+
+  Net.close(listener)
+  tasks.uncanceled(3s, () => server.close_all())
+}
+
+fn Server.now(self) -> Time {
+  Time.of((Clock.monotonic() - @started).ms()) else panic("the clock is out of range")
+}
+
+fn Server.handle(edit self, take event: conns.Event<ClientId>) {
+  match take event {
+    :accepted(connection, _) => @accept(connection)
+    :data(id, bytes) => @read_lines(id, bytes)
+    :read_closed(id) => {
+      @relay.disconnect(id)
+      @connections.close(id)
+    }
+    :closed(id, _) => {
+      @relay.disconnect(id)
+      _ = @readers.swap_remove(id)
+    }
+    :writable(_) => {}
+  }
+
+  @deliver()
+}
+
+fn Server.accept(edit self, take connection: net.Conn) {
+  @last_id += 1
+  id = @last_id
+  if not @connections.add(id, connection) { panic("a connection is only accepted if it fits") }
+  @readers[id] = LineReader.new(protocol.max_line_bytes)
+  @relay.connect(id)
+}
+
+// A line that never gets its ending is never passed on, since it may have been cut short.
+fn Server.read_lines(edit self, id: ClientId, take bytes: List<u8>) {
+  now = @now()
+  var unread = bytes
+  edit reader = @readers.get(id) else panic("an open connection has a reader")
+  loop {
+    has_line = reader.next_from_buffer(edit unread, ended: false) catch _ {
+      @relay.reject(id, :line_too_long)
+      continue
+    }
+
+    if not has_line { return }
+    @relay.receive(id, reader.line(), now)
+  }
+}
+
+fn Server.deliver(edit self) {
+  for output in @relay.take_outputs() {
+    match output {
+      :send(id, message) => {
+        // Skipping a message would leave a gap that the client couldn't detect.
+        if @connections.send(id, "{message.line()}\n") is :full {
+          Log.line("client {id} isn't reading, so it was disconnected")
+          @connections.abort(id)
+        }
+      }
+      :close(id) => @connections.close(id)
+    }
+  }
+}
+
+// Gives each client what has already been sent to it, and then closes its connection.
+fn Server.close_all(edit self) {
+  for id in @readers.keys() { @connections.close(id) }
+  while not @connections.is_empty() and not tasks.is_canceled() {
+    @connections.wait()
+    while @connections.next() is not none {}
+  }
+}
