@@ -1,0 +1,89 @@
+// Splits a cue's text into lines that fit on the screen.
+
+// A character is a Unicode code point.
+pub const line_width = 32
+
+// Fills each line with as many words as fit, and puts one space between them.
+pub fn wrap(text: Str) -> List<Text> {
+  claim every line in result { 0 < line.size and line.char_count() <= 32 }
+
+  // Reading the lines gives the text's words in order, and only those that are too long are split.
+  claim words_on(result) == text.word_list().flat_map(word => pieces_of(word))
+
+  var lines = List<Text>()
+  for word in text.words() {
+    invariant every line in lines { 0 < line.size and line.char_count() <= 32 }
+    invariant words_on(lines) + _rest.remaining().flat_map(each => pieces_of(each))
+      == text.word_list().flat_map(each => pieces_of(each))
+
+    add_word(edit lines, word)
+  }
+
+  lines
+}
+
+fn add_word(edit lines: List<Text>, word: Str) {
+  proved require word.size > 0 and not word.bytes.has(' ')
+  proved require every line in lines { 0 < line.size and line.char_count() <= 32 }
+  claim every line in lines { 0 < line.size and line.char_count() <= 32 }
+  claim words_on(lines) == words_on(old lines) + pieces_of(word)
+
+  var rest = word
+  while rest.char_count() > line_width {
+    invariant rest.size > 0 and not rest.bytes.has(' ')
+    invariant every line in lines { 0 < line.size and line.char_count() <= 32 }
+    invariant words_on(lines) + pieces_of(rest) == words_on(old lines) + pieces_of(word)
+
+    piece = rest.first_chars(line_width)
+    proof fitting_part_is(rest, piece.size)
+    add_piece(edit lines, piece)
+    rest = rest[piece.size..]
+  }
+
+  add_piece(edit lines, rest)
+}
+
+fn add_piece(edit lines: List<Text>, piece: Str) {
+  proved require piece.size > 0 and piece.char_count() <= 32 and not piece.bytes.has(' ')
+  proved require every line in lines { 0 < line.size and line.char_count() <= 32 }
+  claim every line in lines { 0 < line.size and line.char_count() <= 32 }
+  claim words_on(lines) == words_on(old lines) + [piece.bytes]
+
+  proof parts_join(piece, ' ', piece)
+  if edit lines.last() is some(line) and line.char_count() + 1 + piece.char_count() <= line_width {
+    proof parts_join(line, ' ', piece)
+    line.push(' ')
+    line.add(piece)
+  } else {
+    lines.push(piece)
+  }
+}
+
+// Returns what stands between the spaces of these lines.
+pub spec fn words_on(lines: [Text]) -> List<List<u8>> { lines.flat_map(line => line.parts(' ')) }
+
+// Returns what a word is shown as. That's the word itself, unless it's longer than a line.
+pub spec fn pieces_of(word: [u8]) -> List<List<u8>> {
+  decreases word.size
+  claim if word.char_count() <= 32 { result == [word] }
+
+  // Even a word that's split loses nothing.
+  claim result.flat_map(piece => piece) == word
+
+  if word.char_count() <= 32 { return [word] }
+  size = fitting_size(word)
+  [word[..size]] + pieces_of(word[size..])
+}
+
+// Returns the size in bytes of the longest start of `word` that fits on a line.
+spec fn fitting_size(word: [u8]) -> Int {
+  decreases word.size
+  claim min(word.size, 32) <= result <= word.size
+
+  if word.char_count() <= 32 { word.size } else { fitting_size(word[..word.size - 1]) }
+}
+
+proof fn fitting_part_is(word: [u8], size: Int) {
+  require 0 <= size <= word.size, word.is_boundary(size), word[..size].char_count() == 32
+  claim fitting_size(word) == size
+}
