@@ -50,7 +50,7 @@ pub fn Screen.retime(self, cue_time: Time, now: Time) -> Int {
 
 // Puts a line on the screen if it may start now. Otherwise it returns none, and changes nothing.
 pub fn Screen.show(edit self, text: Str, cue_time: Time, now: Time) -> AiredLine? {
-  require text.char_count() <= 32
+  proved require text.char_count() <= 32
   claim (result is none) == ((old self).retime(cue_time, now) > now)
   claim if result is some(line) {
     line.text == text
