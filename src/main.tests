@@ -1,5 +1,5 @@
 // These tests run the real main on a simulated network and clock.
-import server/scenarios { checkpoint, send_sigterm, wait, write_bytes }
+import server/scenarios { checkpoint, close, send_sigterm, wait, write_bytes }
 
 fn with_relay(scenario: fn()) {
   scenarios.run(main, settings: ["--listen", "127.0.0.1:8090"], scenario)
@@ -50,6 +50,43 @@ test "after the greeting, a bad line is refused and the connection carries on" w
     expect talk("op", "DANCE\n") == "ERROR bad_command\n"
     expect talk("op", "STATUS".pad_end(1024) + "\n") == "ERROR line_too_long\n"
     expect talk("op", "STATUS".pad_end(1023) + "\n") == "STATUS clock=T\n"
+  })
+}
+
+test "a cue is wrapped, and reaches every encoder at its time" with scenarios {
+  with_running_relay(() => {
+    for encoder in ["main", "backup"] { expect talk(encoder, "ENCODER\n") == "WELCOME T\n" }
+    _ = send("ann", "WRITER ann\nTAKEOVER\n")
+    expect send("ann", "CUE 5000 Good evening, and welcome to the news at ten.\n") == "OK\n"
+    wait(3s)
+    expect send("main", "") == ""
+    wait(1s)
+    for encoder in ["main", "backup"] {
+      expect send(encoder, "")
+        == "CUE 5000 6920 Good evening, and welcome to the\nCUE 5001 6920 news at ten.\n"
+    }
+  })
+}
+
+test "only a writer who has taken over can put text on air" with scenarios {
+  with_running_relay(() => {
+    _ = send("encoder", "ENCODER\n")
+    _ = send("op", "OPERATOR\n")
+    _ = send("ann", "WRITER ann\n")
+    expect send("ann", "CUE 0 Hello\n") == "ERROR not_your_turn\n"
+    expect send(each("op", "encoder"), each("TAKEOVER\n", "CUE 0 Hello\n"))
+      == "ERROR not_a_writer\n"
+    expect send("encoder", "") == ""
+  })
+}
+
+test "a cue that's cut off by a disconnection doesn't air" with scenarios {
+  with_running_relay(() => {
+    _ = send("encoder", "ENCODER\n")
+    _ = send("ann", "WRITER ann\nTAKEOVER\nCUE 2000 The jury found him\nCUE 2500 guil")
+    close("ann")
+    wait(5s)
+    expect send("encoder", "") == "CUE 2000 3080 The jury found him\n"
   })
 }
 

@@ -26,8 +26,15 @@ type Server {
 pub fn serve(take listener: net.Conn) {
   var server = Server { started: Clock.monotonic() }
   while not tasks.is_canceled() {
-    server.connections.wait_and_accept([listener.id()])
-    while server.connections.next() is some(event) { server.handle(event) }
+    timeout = server.time_to_deadline()
+    tasks.limit_waits(timeout, () => server.connections.wait_and_accept([listener.id()]))
+    server.advance()
+
+    // A busy round can have a long list of events, and a line that's due mustn't wait for them all.
+    while server.connections.next() is some(event) {
+      server.handle(event)
+      server.advance()
+    }
   }
 
   Net.close(listener)
@@ -36,6 +43,16 @@ pub fn serve(take listener: net.Conn) {
 
 fn Server.now(self) -> Time {
   Time.of((Clock.monotonic() - @started).ms()) else panic("the clock is out of range")
+}
+
+fn Server.time_to_deadline(self) -> Duration {
+  deadline = @relay.next_deadline(@now()) else return forever
+  @started + Duration.from_ms(deadline) - Clock.monotonic()
+}
+
+fn Server.advance(edit self) {
+  @relay.advance(@now())
+  @deliver()
 }
 
 fn Server.handle(edit self, take event: conns.Event<ClientId>) {
@@ -52,8 +69,6 @@ fn Server.handle(edit self, take event: conns.Event<ClientId>) {
     }
     :writable(_) => {}
   }
-
-  @deliver()
 }
 
 fn Server.accept(edit self, take connection: net.Conn) {
