@@ -1,6 +1,8 @@
 // These tests run the real main on a simulated network and clock.
 import server/scenarios { checkpoint, close, send_sigterm, wait, write_bytes }
 
+const idle_status = "STATUS clock=T live=- turn=- pending=0 encoders=0\n"
+
 fn with_relay(scenario: fn()) {
   scenarios.run(main, settings: ["--listen", "127.0.0.1:8090"], scenario)
 }
@@ -30,9 +32,9 @@ fn with_running_relay(scenario: fn()) {
 
 test "an operator is welcomed, and can ask for the status" with scenarios {
   with_running_relay(() => {
-    expect talk("op", "OPERATOR\r\n") == "WELCOME T\n"
+    expect talk("op", "OPERATOR\r\n") == "WELCOME T\nLIVE -\n"
     expect talk("op", "\nSTA") == ""
-    expect talk("op", "TUS\n") == "STATUS clock=T\n"
+    expect talk("op", "TUS\n") == idle_status
   })
 }
 
@@ -49,7 +51,7 @@ test "after the greeting, a bad line is refused and the connection carries on" w
     _ = send("op", "OPERATOR\n")
     expect talk("op", "DANCE\n") == "ERROR bad_command\n"
     expect talk("op", "STATUS".pad_end(1024) + "\n") == "ERROR line_too_long\n"
-    expect talk("op", "STATUS".pad_end(1023) + "\n") == "STATUS clock=T\n"
+    expect talk("op", "STATUS".pad_end(1023) + "\n") == idle_status
   })
 }
 
@@ -87,6 +89,41 @@ test "a cue that's cut off by a disconnection doesn't air" with scenarios {
     close("ann")
     wait(5s)
     expect send("encoder", "") == "CUE 2000 3080 The jury found him\n"
+  })
+}
+
+test "at a handoff, the outgoing writer stays live until her text has aired" with scenarios {
+  with_running_relay(() => {
+    _ = send("encoder", "ENCODER\n")
+    expect talk("ann", "WRITER ann\nTAKEOVER\n") == "WELCOME T\nLIVE -\nOK\nLIVE ann\n"
+    expect talk("op", "OPERATOR\n") == "WELCOME T\nLIVE ann\n"
+    expect talk("bob", "WRITER bob\n") == "WELCOME T\nLIVE ann\n"
+    expect send("ann", "CUE 5000 That's the weather.\nCUE 5500 Now") == "OK\n"
+
+    expect send("bob", "TAKEOVER\nCUE 4000 Now sport.\n") == "OK\nOK\n"
+    expect send("ann", " sport.\n") == "RELIEVED bob\nERROR not_your_turn\n"
+    expect talk("op", "STATUS\n") == "STATUS clock=T live=ann turn=bob pending=2 encoders=1\n"
+
+    wait(5s)
+    expect send("encoder", "") == "CUE 5000 6140 That's the weather.\nCUE 5001 6140 Now sport.\n"
+    for client in ["ann", "bob", "op"] { expect send(client, "") == "LIVE bob\n" }
+  })
+}
+
+test "taking over twice changes nothing" with scenarios {
+  with_relay(() => {
+    _ = send("ann", "WRITER ann\nTAKEOVER\n")
+    expect send("ann", "TAKEOVER\n") == "OK\n"
+  })
+}
+
+test "an operator is told when the live writer drops out" with scenarios {
+  with_running_relay(() => {
+    _ = send("ann", "WRITER ann\nTAKEOVER\n")
+    _ = send("op", "OPERATOR\n")
+    close("ann")
+    expect send("op", "") == "LIVE -\n"
+    expect talk("op", "STATUS\n") == idle_status
   })
 }
 

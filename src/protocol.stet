@@ -7,6 +7,7 @@ import ./screen { AiredLine }
 pub const max_line_bytes = 1024
 
 const max_name_chars = 32
+const nobody = "-"
 
 // A client says which of these it is in its first line.
 pub type Role = writer(name: Text) | encoder | operator
@@ -15,7 +16,7 @@ pub type Command = status | take_over | cue(time: Time, text: Text)
 
 pub type Problem = bad_greeting | bad_command | bad_time | bad_text | line_too_long | not_a_writer
 
-pub data Status { clock: Time }
+pub data Status { clock: Time, live: Text?, turn: Text?, pending_lines: Int, encoders: Int }
 
 pub type Message =
   | welcome(clock: Time)
@@ -23,6 +24,8 @@ pub type Message =
   | error(Problem)
   | refused(Refusal)
   | status(Status)
+  | live(name: Text?)
+  | relieved(by: Text)
   | cue(AiredLine)
 
 pub fn parse_greeting(line: [u8]) -> Role? {
@@ -34,9 +37,8 @@ pub fn parse_greeting(line: [u8]) -> Role? {
   }
 }
 
-// A name can't be "-", which stands for nobody.
 fn is_name(word: Str) -> Bool {
-  word != "-" and word.char_count() <= max_name_chars and is_printable(word)
+  word != nobody and word.char_count() <= max_name_chars and is_printable(word)
 }
 
 // A control character could be a command to the encoder, or to an operator's terminal.
@@ -66,7 +68,12 @@ pub fn Message.line(self) -> Text {
     :ok => "OK"
     :error(problem) => "ERROR {problem.name}"
     :refused(refusal) => "ERROR {refusal.name}"
-    :status(status) => "STATUS clock={status.clock}"
+    :status(status) => {
+      "STATUS clock={status.clock} live={status.live else nobody} turn={status.turn else nobody}"
+        + " pending={status.pending_lines} encoders={status.encoders}"
+    }
+    :live(name) => "LIVE {name else nobody}"
+    :relieved(by) => "RELIEVED {by}"
     :cue(line) => "CUE {line.start} {line.end} {line.text}"
   }
 }

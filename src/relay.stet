@@ -13,6 +13,7 @@ type Client = new | greeted(Role)
 pub type Relay {
   desk: Desk = Desk(),
   clients: Map<ClientId, Client> = Map(),
+  announced_live: Text? = none,  // This is who writers and operators were last told is live.
   outputs: List<Output> = [],
 }
 
@@ -57,30 +58,60 @@ pub fn Relay.reject(edit self, id: ClientId, problem: Problem) {
 // Returns when `advance` next has something to do, or none if it won't until a client acts.
 pub fn Relay.next_deadline(self, now: Time) -> Int? { @desk.next_air_time(now) }
 
-// Does what's due at this time.
+// Does what's due at this time. Call it after each of a client's events too.
 pub fn Relay.advance(edit self, now: Time) {
+  @air(now)
+  @announce_live()
+}
+
+fn Relay.air(edit self, now: Time) {
   line = @desk.air(now) else return
   for id, client in @clients {
     if client is :greeted(:encoder) { @outputs.push(:send(id, :cue(line))) }
   }
 }
 
-fn Relay.greet(edit self, id: ClientId, take role: Role, now: Time) {
+fn Relay.announce_live(edit self) {
+  live = @desk.live_name()
+  if live == @announced_live { return }
+  @announced_live = live
+  for id, client in @clients {
+    if client is :greeted(role) and follows_live(role) { @outputs.push(:send(id, :live(live))) }
+  }
+}
+
+fn follows_live(role: Role) -> Bool { role is :writer(_) | :operator }
+
+fn Relay.greet(edit self, id: ClientId, role: Role, now: Time) {
   @clients[id] = :greeted(role)
   @send(id, :welcome(now))
+  if follows_live(role) { @send(id, :live(@announced_live)) }
 }
 
 fn Relay.run(edit self, id: ClientId, role: Role, command: Command, now: Time) {
   match (command, role) {
-    (:status, _) => @send(id, :status(Status { clock: now }))
+    (:status, _) => @send(id, :status(@status(now)))
     (:take_over, :writer(name)) => @take_over(Writer { id, name })
     (:cue(time, text), :writer(name)) => @submit(Writer { id, name }, time, text, now)
     (:take_over | :cue(_, _), :encoder | :operator) => @reject(id, :not_a_writer)
   }
 }
 
+fn Relay.status(self, now: Time) -> Status {
+  Status {
+    clock: now,
+    live: @desk.live_name(),
+    turn: @desk.turn?.name,
+    pending_lines: @desk.pending.size,
+    encoders: @clients.count((_, client) => client is :greeted(:encoder)),
+  }
+}
+
 fn Relay.take_over(edit self, writer: Writer) {
-  _ = @desk.take_over(writer)
+  if @desk.take_over(writer) is some(outgoing) and outgoing.id != writer.id {
+    @send(outgoing.id, :relieved(writer.name))
+  }
+
   @send(writer.id, :ok)
 }
 

@@ -37,6 +37,7 @@ fn main() {
   if Exec.stream(relay, :output)?.next() is none { panic("the relay didn't start") }
 
   var operator = join(port, "OPERATOR")
+  _ = operator.receive_after("LIVE -")
   operator.send("STATUS")
   _ = operator.receive_after("STATUS ")
 
