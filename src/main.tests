@@ -46,6 +46,38 @@ test "a client that doesn't begin with a greeting is turned away" with scenarios
   })
 }
 
+test "a client has ten seconds to greet the relay, and can then stay silent" with scenarios {
+  with_running_relay(() => {
+    _ = send("op", "OPERATOR\n")
+    _ = send("slow", "OPER")
+    wait(9s)
+    expect send("slow", "AT") == ""
+    reply = write_bytes("slow", "", 2s)
+    expect reply.bytes() == "ERROR bad_greeting\n"
+    expect reply.is_closed()
+
+    wait(8h)
+    expect talk("op", "STATUS\n") == idle_status
+  })
+}
+
+test "an encoder that stops reading is dropped, and doesn't delay another" with scenarios {
+  with_running_relay(() => {
+    _ = send("stuck", "ENCODER\n")
+    _ = send("encoder", "ENCODER\n")
+    _ = send("ann", "WRITER ann\nTAKEOVER\n")
+
+    // The replies to these fill its socket, as hours of cues would.
+    _ = write_bytes("stuck", "STATUS\n".repeat(4000), 0s)
+    expect send("ann", "CUE 3000 Still here.\n") == "OK\n"
+    wait(2s)
+    expect send("encoder", "") == "CUE 3000 4000 Still here.\n"
+    expect send("ann", "STATUS\n").ends_with("encoders=2\n")
+    wait(30s)
+    expect send("ann", "STATUS\n").ends_with("encoders=1\n")
+  })
+}
+
 test "after the greeting, a bad line is refused and the connection carries on" with scenarios {
   with_running_relay(() => {
     _ = send("op", "OPERATOR\n")

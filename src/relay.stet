@@ -4,11 +4,18 @@ import ./desk { Desk, Writer }
 import ./program_time { Time }
 import ./protocol { Command, Message, Problem, Role, Status }
 
+// Without this, connections that never speak could use up the slots that a relief writer needs.
+const greeting_timeout_ms = 10_000
+
 pub type ClientId = Int
 
 pub type Output = send(ClientId, Message) | close(ClientId)
 
-type Client = new | greeted(Role)
+type Client = new(deadline: Int) | greeted(Role)
+
+fn Client.greeting_deadline(self) -> Int? {
+  if self is :new(deadline) { deadline } else { none }
+}
 
 pub type Relay {
   desk: Desk = Desk(),
@@ -22,7 +29,9 @@ pub fn Relay.new() -> Relay { Relay {} }
 // Returns what has to be done for clients since the last call, in order.
 pub fn Relay.take_outputs(edit self) -> List<Output> { replace(edit @outputs, []) }
 
-pub fn Relay.connect(edit self, id: ClientId) { @clients[id] = :new }
+pub fn Relay.connect(edit self, id: ClientId, now: Time) {
+  @clients[id] = :new(now + greeting_timeout_ms)
+}
 
 // Forgets a client. Any of its lines that are still to be handled are ignored.
 pub fn Relay.disconnect(edit self, id: ClientId) {
@@ -32,7 +41,7 @@ pub fn Relay.disconnect(edit self, id: ClientId) {
 
 pub fn Relay.receive(edit self, id: ClientId, line: [u8], now: Time) {
   match @clients.get(id) else return {
-    :new => {
+    :new(_) => {
       role = protocol.parse_greeting(line) else return @reject(id, :bad_greeting)
       @greet(id, role, now)
     }
@@ -47,7 +56,7 @@ pub fn Relay.receive(edit self, id: ClientId, line: [u8], now: Time) {
 // Answers a line that couldn't be read. A client that hasn't greeted the relay may be speaking
 // another protocol, such as HTTP from a web page, so its connection is closed.
 pub fn Relay.reject(edit self, id: ClientId, problem: Problem) {
-  is_new = (@clients.get(id) else return) is :new
+  is_new = (@clients.get(id) else return) is :new(_)
   @send(id, :error(problem))
   if is_new {
     @disconnect(id)
@@ -56,12 +65,25 @@ pub fn Relay.reject(edit self, id: ClientId, problem: Problem) {
 }
 
 // Returns when `advance` next has something to do, or none if it won't until a client acts.
-pub fn Relay.next_deadline(self, now: Time) -> Int? { @desk.next_air_time(now) }
+pub fn Relay.next_deadline(self, now: Time) -> Int? {
+  var deadlines = @clients.filter_map((_, client) => client.greeting_deadline())
+  if @desk.next_air_time(now) is some(time) { deadlines.push(time) }
+  deadlines.min()
+}
 
 // Does what's due at this time. Call it after each of a client's events too.
 pub fn Relay.advance(edit self, now: Time) {
   @air(now)
   @announce_live()
+  @reject_silent_clients(now)
+}
+
+fn Relay.reject_silent_clients(edit self, now: Time) {
+  overdue = @clients.filter_map((id, client) => {
+    if (try client.greeting_deadline()) <= now { id } else { none }
+  })
+
+  for id in overdue { @reject(id, :bad_greeting) }
 }
 
 fn Relay.air(edit self, now: Time) {

@@ -76,7 +76,7 @@ fn Server.accept(edit self, take connection: net.Conn) {
   id = @last_id
   if not @connections.add(id, connection) { panic("a connection is only accepted if it fits") }
   @readers[id] = LineReader.new(protocol.max_line_bytes)
-  @relay.connect(id)
+  @relay.connect(id, @now())
 }
 
 // A line that never gets its ending is never passed on, since it may have been cut short.
