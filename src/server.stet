@@ -23,7 +23,7 @@ type Server {
 }
 
 // Serves the listener's clients until the task is canceled.
-pub fn serve(take listener: net.Conn) {
+pub fn serve(listener: net.Conn) {
   var server = Server { started: Clock.monotonic() }
   while not tasks.is_canceled() {
     timeout = server.time_to_deadline()

@@ -1,0 +1,198 @@
+// Scripted stenographers hand over mid-program on a simulated network, while an encoder watches.
+import fake_net
+import sim
+import test_peers { Client, Step, send, with_peers }
+
+const relay_port = 7000
+
+// A line as the encoder received it, at the time `at`.
+data Seen { at: Int, start: Int, end: Int, text: Text }
+
+type Recording { lines: List<Seen> = [] }
+
+fn Recording.add(edit self, take line: Seen) { @lines.push(line) }
+
+fn Recording.all(self) -> List<Seen> { @lines }
+
+shared port Encoder = Recording { add, all }
+
+with fake_net, Encoder = Recording {}
+
+// This uses only what came over the wire, and none of the relay's own code.
+fn is_screen_valid() -> Bool {
+  lines = Encoder.all()
+  for index, line in lines {
+    if index > 0 and line.start <= lines[index - 1].start { return false }
+    if lines.count(other => other.start <= line.start < other.end) > 2 { return false }
+    if line.at < line.start or line.text.char_count() > 32 { return false }
+  }
+
+  true
+}
+
+fn parse_seen(at: Int, line: Str) -> Seen? {
+  words = line.words().list()
+  ["CUE", start, end, _, ..] = words else return none
+  Seen { at, start: try start.to_int(), end: try end.to_int(), text: words[3..].join(" ") }
+}
+
+fn client(name: Str, greeting: Str, steps: [Step]) -> Client {
+  opening: List<Step> = [Step { after_ms: 10, action: :dial(relay_port) }, send(0, "{greeting}\n")]
+  Client { name, steps: opening + steps }
+}
+
+fn writer(name: Str, steps: [Step]) -> Client { client(name, "WRITER {name}", steps) }
+
+// Runs a program with these clients and an encoder, and checks the screen at every step.
+// Returns the lines that each of the clients received, after its welcome.
+fn broadcast(length: Duration, clients: [Client]) -> Map<Text, List<Text>> {
+  var heard = Map.of(clients, each => (each.name, List<Text>()))
+
+  // A simulation may start the relay's task late, so the port is opened before anyone dials.
+  listener = net.listen("127.0.0.1", 7000)
+  outcome = always(is_screen_valid, () => {
+    with_peers(
+      length,
+      [],
+      clients + [client("encoder", "ENCODER", [])],
+      (event, received) => {
+        while test_peers.read_line(edit received) is some(bytes) {
+          line = bytes.utf8_lossy()
+          if line.starts_with("WELCOME ") { continue }
+          if event.peer == "encoder" {
+            Encoder.add(parse_seen(event.at_ms, line) else panic("the encoder got {line}"))
+          } else {
+            heard.get_or_insert(event.peer, []).push(line)
+          }
+        }
+
+        []
+      },
+      () => serve(listener),
+    )
+  })
+
+  expect outcome.unfinished_steps.is_empty()
+  heard
+}
+
+fn aired_text() -> List<Text> { Encoder.all().map(line => line.text) }
+
+test "a shift changes in mid-sentence, with late and out-of-order cues" {
+  Network.set_faults(fake_net.no_faults)
+  heard = broadcast(20s, [
+    writer("ann", [
+      send(90, "TAKEOVER\n"),
+      send(900, "CUE 1500 Good evening.\n"),
+      send(1000, "CUE 1200 The river has burst its banks in three towns,\n"),
+      send(100, "CUE 2100 and tonight\n"),
+      send(300, "CUE 2400 the army\n"),
+    ]),
+    writer("bob", [
+      send(2190, "TAKEOVER\n"),
+      send(100, "CUE 2050 the army is on its way.\n"),
+      send(100, "CUE 9000 Now sport.\n"),
+    ]),
+    client("op", "OPERATOR", [send(2340, "STATUS\n")]),
+  ])
+
+  expect Encoder.all().map(line => (line.start, line.end, line.text)) == [
+    (1500, 2500, "Good evening."),
+    (2000, 3920, "The river has burst its banks in"),
+    (2500, 3920, "three towns,"),
+    (3920, 4920, "and tonight"),
+    (3921, 5301, "the army is on its way."),
+    (9000, 10000, "Now sport."),
+  ]
+
+  expect heard.get("ann") == [
+    "LIVE -",
+    "OK",
+    "LIVE ann",
+    "OK",
+    "OK",
+    "OK",
+    "RELIEVED bob",
+    "ERROR not_your_turn",
+    "LIVE bob",
+  ]
+  expect heard.get("op") == [
+    "LIVE -",
+    "LIVE ann",
+    "STATUS clock=2350 live=ann turn=bob pending=3 encoders=1",
+    "LIVE bob",
+  ]
+}
+
+// Returns the steps of a writer who takes over, and then sends a late cue every 200 ms.
+fn shift(name: Str, takes_over_after_ms: Int) -> List<Step> {
+  cues = List.filled_by(4, n => send(200, "CUE {400 - 100 * n} {name}{n}\n"))
+  [send(takes_over_after_ms, "TAKEOVER\n")] + cues
+}
+
+// Returns which of a writer's cues were accepted. Her first reply is to her takeover.
+fn accepted_cues(name: Str, heard: [Text]) -> List<Text> {
+  replies = heard.filter(line => line == "OK" or line.starts_with("ERROR "))
+  expect replies.size == 5 and replies[0] == "OK"
+  List.filled_by(4, n => n).filter(n => replies[n + 1] == "OK").map(n => "{name}{n}")
+}
+
+test "when two relief writers race for a handoff, each accepted cue airs once, shift by shift" {
+  heard = simulate(only: [], () => {
+    Network.set_faults(fake_net.Faults { short_io_per_1000: 300, max_delay_ms: 150 })
+    broadcast(20s, [
+      writer("ann", shift("ann", 1000)),
+      writer("bob", shift("bob", 1500)),
+      writer("cat", shift("cat", 1500 + 200 * Sim.below(3))),
+    ])
+  })
+
+  [ann, bob, cat] = ["ann", "bob", "cat"].map(name => accepted_cues(name, heard.get(name) else []))
+    else panic("there are three writers")
+  expect not ann.is_empty() and max(bob.size, cat.size) == 4
+  expect aired_text() == ann + bob + cat or aired_text() == ann + cat + bob
+}
+
+type WriterNumber = Int where 0 <= it <= 2
+type Pause = Int where 0 <= it <= 1500
+type Offset = Int where -3000 <= it <= 3000
+type WordCount = Int where 1 <= it <= 9
+type Act = take_over | cue(offset: Offset, words: WordCount) | reconnect
+data Move { pause: Pause, writer: WriterNumber, act: Act }
+type Moves = List<Move> where it.size <= 25
+
+test "whatever the writers do, the words that air are those sent in turn, and none is early" (
+  moves: Moves,
+) {
+  Network.set_faults(fake_net.no_faults)
+  var clients = List.filled_by(3, n => writer("w{n}", []))
+  clients.push(Client { name: "w0", steps: [send(50, "TAKEOVER\n")] })
+  var now = 100, turn: Int? = 0, wanted = List<(Text, Int)>()
+  for index, move in moves {
+    now += move.pause + 20
+    name = "w{move.writer}"
+    steps: List<Step> = match move.act {
+      :take_over => {
+        turn = move.writer
+        [send(now, "TAKEOVER\n")]
+      }
+      :cue(offset, count) => {
+        time = max(now + offset, 0)
+        words = List.filled_by(count, n => "cue{index}word{n}")
+        if turn == move.writer { wanted.append(words.map(word => (word, max(time, now)))) }
+        [send(now, "CUE {time} {words.join(" ")}\n")]
+      }
+      :reconnect => {
+        if turn == move.writer { turn = none }
+        [Step { after_ms: now, action: :dial(relay_port) }, send(0, "WRITER {name}\n")]
+      }
+    }
+
+    clients.push(Client { name, steps })
+  }
+
+  _ = broadcast(5m, clients)
+  aired = Encoder.all().flat_map(line => line.text.words().map(word => (Text(word), line.start)))
+  expect aired.map(word => word.0) == wanted.map(word => word.0)
+  for index, (_, start) in aired { expect start >= wanted[index].1 }
+}
