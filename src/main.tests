@@ -159,12 +159,15 @@ test "an operator is told when the live writer drops out" with scenarios {
   })
 }
 
-test "a shutdown closes the connections and exits with 0" with scenarios {
+test "a shutdown closes the connections, and logs what never aired" with scenarios {
   with_relay(() => {
-    _ = send("op", "OPERATOR\n")
+    _ = send("encoder", "ENCODER\n")
+    _ = send("ann", "WRITER ann\nTAKEOVER\nCUE 20000 Not yet.\n")
     since = checkpoint()
     send_sigterm()
     expect since.exit_codes() == [0]
-    expect write_bytes("op", "", 1s).is_closed()
+    expect since.was_logged("lines that never aired: 1")
+    reply = write_bytes("encoder", "", 1s)
+    expect reply.bytes().is_empty() and reply.is_closed()
   })
 }

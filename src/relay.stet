@@ -29,6 +29,8 @@ pub fn Relay.new() -> Relay { Relay {} }
 // Returns what has to be done for clients since the last call, in order.
 pub fn Relay.take_outputs(edit self) -> List<Output> { replace(edit @outputs, []) }
 
+pub fn Relay.pending_lines(self) -> Int { @desk.pending.size }
+
 pub fn Relay.connect(edit self, id: ClientId, now: Time) {
   @clients[id] = :new(now + greeting_timeout_ms)
 }
@@ -124,7 +126,7 @@ fn Relay.status(self, now: Time) -> Status {
     clock: now,
     live: @desk.live_name(),
     turn: @desk.turn?.name,
-    pending_lines: @desk.pending.size,
+    pending_lines: @pending_lines(),
     encoders: @clients.count((_, client) => client is :greeted(:encoder)),
   }
 }

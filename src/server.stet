@@ -37,6 +37,7 @@ pub fn serve(listener: net.Conn) {
     }
   }
 
+  Log.line("stopping; lines that never aired: {server.relay.pending_lines()}")
   Net.close(listener)
   tasks.uncanceled(3s, () => server.close_all())
 }
@@ -63,7 +64,11 @@ fn Server.handle(edit self, take event: conns.Event<ClientId>) {
       @relay.disconnect(id)
       @connections.close(id)
     }
-    :closed(id, _) => {
+    :closed(id, reason) => {
+      if reason is :write_timeout | :aborted {
+        Log.line("client {id} wasn't reading, so it was dropped")
+      }
+
       @relay.disconnect(id)
       _ = @readers.swap_remove(id)
     }
@@ -100,10 +105,7 @@ fn Server.deliver(edit self) {
     match output {
       :send(id, message) => {
         // Skipping a message would leave a gap that the client couldn't detect.
-        if @connections.send(id, "{message.line()}\n") is :full {
-          Log.line("client {id} isn't reading, so it was disconnected")
-          @connections.abort(id)
-        }
+        if @connections.send(id, "{message.line()}\n") is :full { @connections.abort(id) }
       }
       :close(id) => @connections.close(id)
     }

@@ -37,14 +37,17 @@ fn parse_seen(at: Int, line: Str) -> Seen? {
 }
 
 fn client(name: Str, greeting: Str, steps: [Step]) -> Client {
-  opening: List<Step> = [Step { after_ms: 10, action: :dial(relay_port) }, send(0, "{greeting}\n")]
+  opening: List<Step> = [Step { action: :dial(relay_port) }, send(0, "{greeting}\n")]
   Client { name, steps: opening + steps }
 }
 
 fn writer(name: Str, steps: [Step]) -> Client { client(name, "WRITER {name}", steps) }
 
-// Runs a program with these clients and an encoder, and checks the screen at every step.
-// Returns the lines that each of the clients received, after its welcome.
+// Runs a program with these clients and an encoder, and checks the screen at every step. Returns
+// the lines that each of the clients received, after its welcome.
+//
+// An encoder misses what airs before its greeting has arrived, so the other clients start when it
+// has been welcomed. A timer that's named after each script's index does that.
 fn broadcast(length: Duration, clients: [Client]) -> Map<Text, List<Text>> {
   var heard = Map.of(clients, each => (each.name, List<Text>()))
 
@@ -54,19 +57,27 @@ fn broadcast(length: Duration, clients: [Client]) -> Map<Text, List<Text>> {
     with_peers(
       length,
       [],
-      clients + [client("encoder", "ENCODER", [])],
+      [client("encoder", "ENCODER", [])],
       (event, received) => {
+        if event.kind is :timer {
+          script = clients[event.peer.to_int() else panic("a timer is named by an index")]
+          return script.steps.map(step => Step { ..step, peer: script.name })
+        }
+
+        var timers = List<Step>()
         while test_peers.read_line(edit received) is some(bytes) {
           line = bytes.utf8_lossy()
-          if line.starts_with("WELCOME ") { continue }
-          if event.peer == "encoder" {
+          if line.starts_with("WELCOME ") {
+            if event.peer != "encoder" { continue }
+            timers = List.filled_by(clients.size, index => Step { action: :wake, peer: "{index}" })
+          } else if event.peer == "encoder" {
             Encoder.add(parse_seen(event.at_ms, line) else panic("the encoder got {line}"))
           } else {
             heard.get_or_insert(event.peer, []).push(line)
           }
         }
 
-        []
+        timers
       },
       () => serve(listener),
     )
@@ -82,18 +93,18 @@ test "a shift changes in mid-sentence, with late and out-of-order cues" {
   Network.set_faults(fake_net.no_faults)
   heard = broadcast(20s, [
     writer("ann", [
-      send(90, "TAKEOVER\n"),
+      send(100, "TAKEOVER\n"),
       send(900, "CUE 1500 Good evening.\n"),
       send(1000, "CUE 1200 The river has burst its banks in three towns,\n"),
       send(100, "CUE 2100 and tonight\n"),
       send(300, "CUE 2400 the army\n"),
     ]),
     writer("bob", [
-      send(2190, "TAKEOVER\n"),
+      send(2200, "TAKEOVER\n"),
       send(100, "CUE 2050 the army is on its way.\n"),
       send(100, "CUE 9000 Now sport.\n"),
     ]),
-    client("op", "OPERATOR", [send(2340, "STATUS\n")]),
+    client("op", "OPERATOR", [send(2350, "STATUS\n")]),
   ])
 
   expect Encoder.all().map(line => (line.start, line.end, line.text)) == [
@@ -137,6 +148,18 @@ fn accepted_cues(name: Str, heard: [Text]) -> List<Text> {
   List.filled_by(4, n => n).filter(n => replies[n + 1] == "OK").map(n => "{name}{n}")
 }
 
+// Returns the writers in the order they took over, going by who each was told had relieved her.
+fn shift_order(heard: Map<Text, List<Text>>) -> List<Text> {
+  var order = heard.keys().filter(name => not heard.any((_, lines) => lines.has("RELIEVED {name}")))
+  expect order.size == 1
+  while heard.get(order[order.size - 1])?.first_where(line => line.starts_with("RELIEVED "))
+      is some(line) {
+    order.push(line.trim_prefix("RELIEVED "))
+  }
+
+  order
+}
+
 test "when two relief writers race for a handoff, each accepted cue airs once, shift by shift" {
   heard = simulate(only: [], () => {
     Network.set_faults(fake_net.Faults { short_io_per_1000: 300, max_delay_ms: 150 })
@@ -147,10 +170,9 @@ test "when two relief writers race for a handoff, each accepted cue airs once, s
     ])
   })
 
-  [ann, bob, cat] = ["ann", "bob", "cat"].map(name => accepted_cues(name, heard.get(name) else []))
-    else panic("there are three writers")
-  expect not ann.is_empty() and max(bob.size, cat.size) == 4
-  expect aired_text() == ann + bob + cat or aired_text() == ann + cat + bob
+  shifts = shift_order(heard).map(name => accepted_cues(name, heard.get(name) else []))
+  expect shifts.size == 3 and shifts[2].size == 4
+  expect aired_text() == shifts[0] + shifts[1] + shifts[2]
 }
 
 type WriterNumber = Int where 0 <= it <= 2
