@@ -2,6 +2,9 @@
 //
 // Relays live captions from stenographers to a broadcast encoder. README.md has the protocol.
 
+// One loop serves every client, so a panic would take the captions off the air.
+must only panic explicitly
+
 import cli
 import net
 import sockets

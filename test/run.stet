@@ -28,6 +28,63 @@ fn join(port: net.Port, greeting: Str) -> Client {
   client
 }
 
+// Reads the next reply, and skips any notices before it.
+fn Client.reply(edit self) -> Text {
+  loop {
+    line = @receive()
+    if not line.starts_with("LIVE ") { return line }
+  }
+}
+
+fn Client.check_reply(edit self, command: Str, wanted: Str) {
+  @send(command)
+  reply = @reply()
+  if reply != wanted { panic("expected {wanted}, but got {reply}") }
+}
+
+fn check_reader_that_stops(port: net.Port) {
+  stuck = join(port, "OPERATOR")
+  requests = "STATUS\n".repeat(10_000)
+
+  // The replies to all of these would take over 500 MB.
+  for _ in 0..1000 {
+    stuck.connection.add(requests.bytes) catch _ { return }
+  }
+
+  panic("the relay kept a client that doesn't read")
+}
+
+// Uses all 256 connections, the longest line, and a line that's far too long.
+fn check_handoff_when_full(port: net.Port) {
+  var ann = join(port, "WRITER ann"), bob = join(port, "WRITER bob")
+  var encoders = List.filled_by(254, _ => join(port, "ENCODER"))
+  ann.check_reply("TAKEOVER", "OK")
+  ann.check_reply("CUE 0 " + "x".repeat(64 << 20), "ERROR line_too_long")
+  ann.check_reply("CUE 0 Good evening, and welcome to the news at ten.".pad_end(1023), "OK")
+  ann.check_reply("CUE 0 Over to Bob.", "OK")
+  bob.check_reply("TAKEOVER", "OK")
+  bob.check_reply("CUE 0 Thank you.", "OK")
+  ann.check_reply("", "RELIEVED bob")
+  ann.check_reply("CUE 0 Too late.", "ERROR not_your_turn")
+
+  wanted = ["Good evening, and welcome to the", "news at ten.", "Over to Bob.", "Thank you."]
+  for edit encoder in encoders { check_cues(edit encoder, wanted) }
+}
+
+fn check_cues(edit encoder: Client, wanted: [Str]) {
+  var last_start = -1, ends = List<Int>()
+  for text in wanted {
+    cue = encoder.receive_after("CUE ")
+    words = cue.words().list()
+    start = words[0].to_int() else panic("{cue} has no start")
+    if words[2..].join(" ") != text { panic("expected {text}, but got {cue}") }
+    if start <= last_start { panic("{cue} doesn't start after the line before it") }
+    if ends.count(end => end > start) >= 2 { panic("{cue} is a third line on the screen") }
+    last_start = start
+    ends.push(words[1].to_int() else panic("{cue} has no end"))
+  }
+}
+
 fn main() {
   program = Env.get("PROGRAM") else panic("PROGRAM isn't set")
   port = settings.port("PORT") else panic("PORT isn't set")
@@ -36,10 +93,8 @@ fn main() {
     else panic("the relay didn't start")
   if Exec.stream(relay, :output)?.next() is none { panic("the relay didn't start") }
 
-  var operator = join(port, "OPERATOR")
-  _ = operator.receive_after("LIVE -")
-  operator.send("STATUS")
-  _ = operator.receive_after("STATUS ")
+  check_reader_that_stops(port)
+  check_handoff_when_full(port)
 
   if exec.stop(relay, :term, 10s) is not :exited(0) { panic("the relay didn't stop cleanly") }
 }
