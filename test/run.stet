@@ -69,6 +69,12 @@ fn check_handoff_when_full(port: net.Port) {
 
   wanted = ["Good evening, and welcome to the", "news at ten.", "Over to Bob.", "Thank you."]
   for edit encoder in encoders { check_cues(edit encoder, wanted) }
+
+  // One more client waits until there's room.
+  var extra = Client { connection: net.connect("127.0.0.1", port) }
+  extra.send("OPERATOR")
+  Net.close(ann.connection)
+  _ = extra.receive_after("WELCOME ")
 }
 
 fn check_cues(edit encoder: Client, wanted: [Str]) {
