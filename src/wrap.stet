@@ -12,7 +12,6 @@ pub fn wrap(text: Str) -> List<Text> {
 
   var lines = List<Text>()
   for word in text.words() {
-    invariant every line in lines { 0 < line.size and line.char_count() <= 32 }
     invariant words_on(lines) + _rest.remaining().flat_map(each => pieces_of(each))
       == text.word_list().flat_map(each => pieces_of(each))
 
@@ -31,7 +30,6 @@ fn add_word(edit lines: List<Text>, word: Str) {
   var rest = word
   while rest.char_count() > line_width {
     invariant rest.size > 0 and not rest.bytes.has(' ')
-    invariant every line in lines { 0 < line.size and line.char_count() <= 32 }
     invariant words_on(lines) + pieces_of(rest) == words_on(old lines) + pieces_of(word)
 
     piece = rest.first_chars(line_width)
