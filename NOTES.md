@@ -3,6 +3,7 @@
 ## Open questions
 - **Who may connect?** The spec has no sign-in, so anyone who can reach the port can take over the captions. The relay assumes a studio network.
 - **What is a writer's "pending text"?** Here it's every cue that the relay has accepted and not yet aired. A cue that's still on the wire when someone takes over is refused whole, and its writer is told.
+- **Should a long backlog be cut short at a handoff?** Here it never is. If the outgoing writer has filled the queue, the incoming writer's text waits for up to about two and a half minutes.
 - **What are cue times measured from?** Here they're milliseconds since the relay started. A broadcast's own timecode would need a way to set that clock.
 - **Should captions wait for a missing encoder?** Here they don't, since they would no longer match the picture. Lines that air while no encoder is connected are seen by nobody.
 
@@ -13,4 +14,16 @@
 4. No line goes on air before the time that its writer gave it.
 5. While the relay runs, every accepted cue airs once, whole and in the order it arrived. So the outgoing writer's text all airs before any of the incoming writer's.
 6. Only the writer who took over last can add cues.
-7. No mistyped time, and no slow or broken client, can hold up the captions for long.
+7. A mistyped time can't hold up the captions for over 30 seconds, and a client that stops reading can't hold them up at all.
+
+## Other rules
+- A line stays up for 60 ms for each character and at least a second, and never leaves before the line above it. A third line waits for room. So at most two lines air each second, and writers should send phrases and not single words.
+- Cues are never sorted by time or joined together. One that's out of order airs after those that arrived before it.
+- A character is a Unicode code point. Runs of ASCII white space become one space. A word of over 32 characters starts a new line, and is cut every 32 with no hyphen.
+- A takeover needs nobody's consent and is never refused, so a writer whose connection has hung can always be replaced.
+- A name is one printable word of up to 32 characters, other than `-`. Two connections may use the same one, and are still different writers.
+- When a writer disconnects, her turn ends and her accepted cues still air. A line without its ending is dropped.
+- There can be several encoders. Each gets the lines that air after its greeting, and nothing is replayed.
+- After the greeting, blank lines are ignored, a bad line doesn't end the connection, and a client may stay silent for any time. Closing its sending side counts as leaving.
+- There can be 256 connections, and further clients wait. A client is dropped if 1 MiB is waiting for it, or it accepts none of what's waiting for 30 seconds.
+- Nothing is saved. SIGTERM or Ctrl-C closes the connections without airing what's pending, and logs how many lines that was. After a restart, the clock begins again at 0.
