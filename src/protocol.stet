@@ -29,6 +29,8 @@ pub type Message =
   | cue(AiredLine)
 
 pub fn parse_greeting(line: [u8]) -> Role? {
+  claim if result is some(:writer(name)) { line.word_list() == ["WRITER", name] and is_plain(name) }
+
   match (try line.utf8()).words().list() {
     ["WRITER", name] if is_name(name) => :writer(name)
     ["ENCODER"] => :encoder
@@ -42,9 +44,20 @@ fn is_name(word: Str) -> Bool {
 }
 
 // A control character could be a command to the encoder, or to an operator's terminal.
-fn is_printable(word: Str) -> Bool { not word.chars.any(c => c.is_unsafe_to_print()) }
+fn is_printable(word: Str) -> Bool {
+  claim result == is_plain(word)
+
+  not word.chars.any(c => c.is_unsafe_to_print())
+}
 
 pub fn parse_command(line: [u8]) -> Command fails Problem {
+  claim (succeeds and result is :cue(_, _)) == is_cue(line)
+
+  // A cue has the time that its writer gave it, and all of her words.
+  claim if succeeds and result is :cue(time, text) {
+    time == cue_time_of(line) and text.word_list() == caption_of(line)
+  }
+
   words = (line.utf8() else fail Problem.bad_text).words().list()
   match words {
     ["STATUS"] => :status
@@ -53,6 +66,7 @@ pub fn parse_command(line: [u8]) -> Command fails Problem {
       time = parse_time(digits) else fail Problem.bad_time
       caption = words[2..]
       if caption.is_empty() or not caption.all(word => is_printable(word)) { fail Problem.bad_text }
+      proof joined_words(caption_of(line))
       :cue(time, caption.join(" "))
     }
     else => fail Problem.bad_command
@@ -60,6 +74,43 @@ pub fn parse_command(line: [u8]) -> Command fails Problem {
 }
 
 fn parse_time(digits: Str) -> Time? { Time.of(try digits.parse_digits(10)) }
+
+// A cue is `CUE`, a time and some printable words.
+pub spec fn is_cue(line: [u8]) -> Bool {
+  is_utf8(line)
+    and line.word_list().first() == "CUE"
+    and cue_time_of(line) is some(time)
+    and time < 1 << 53
+    and caption_of(line).size > 0
+    and every word in caption_of(line) { is_plain(word) }
+}
+
+pub spec fn is_plain(word: [u8]) -> Bool {
+  every point in utf8_chars(word) { not is_forbidden(point) }
+}
+
+spec fn is_forbidden(point: Int) -> Bool {
+  is_control = point is 0..=0x1f | 0x7f..=0x9f | 0x2028 | 0x2029
+  is_direction_mark = point is 0x61c | 0x200e | 0x200f | 0x202a..=0x202e | 0x2066..=0x2069
+  stands_for_bad_byte = point is 0x10fe80..=0x10feff
+  is_control or is_direction_mark or stands_for_bad_byte
+}
+
+// These are the parts of a line such as `CUE 1500 Good evening.`
+pub spec fn cue_time_of(line: [u8]) -> Int? { (try line.word_list().get(1)).parse_digits(10) }
+
+pub spec fn caption_of(line: [u8]) -> List<List<u8>> {
+  if line.word_list().size < 2 { [] } else { line.word_list()[2..] }
+}
+
+spec fn is_word(word: [u8]) -> Bool {
+  word.size > 0 and every byte in word { not byte.is_space() }
+}
+
+proof fn joined_words(words: [[u8]]) {
+  require every word in words { is_word(word) }
+  claim words.join(" ").word_list() == words
+}
 
 // Returns the message without a line ending.
 pub fn Message.line(self) -> Text {

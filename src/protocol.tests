@@ -22,3 +22,20 @@ test "a cue's text is printable UTF-8" {
 test "other lines aren't commands" {
   expect parse_command(each("CUE", "cue 1 a", "TAKEOVER now", "ENCODER")) fails :bad_command
 }
+
+test "no control character or direction mark gets into a cue or a name" {
+  point = each(0x0b, 0x1b, 0x7f, 0x85, 0x9b, 0x61c, 0x200e, 0x200f, 0x2029, 0x202a, 0x202e, 0x2069)
+  c = Char.of(u32(point)) else panic("that's a code point")
+  expect parse_command(each("CUE 1 {c}a b", "CUE 1 a b{c}")) fails :bad_text
+  expect parse_greeting("WRITER a{c}b") is none
+}
+
+test "other scripts, joiners and no-break spaces are ordinary text" {
+  text = each("שלום עולם", "می\u{200c}خواهم", "👩\u{200d}🚀", "10\u{a0}km", "Quoi\u{202f}?")
+  expect parse_command("CUE 1 {text}") == :cue(1, text)
+}
+
+test "a cue keeps as many words as a line can hold" {
+  text = List.filled_by(508, n => "{n % 10}").join(" ")
+  expect parse_command("CUE 10 {text}") == :cue(10, text)
+}
