@@ -29,6 +29,7 @@ pub type Message =
   | cue(AiredLine)
 
 pub fn parse_greeting(line: [u8]) -> Role? {
+  claim (result == :encoder) == (is_utf8(line) and line.word_list() == ["ENCODER"])
   claim if result is some(:writer(name)) { line.word_list() == ["WRITER", name] and is_plain(name) }
 
   match (try line.utf8()).words().list() {

@@ -1,15 +1,13 @@
 // What the relay does when a client connects, sends a line or leaves. It uses no sockets or clock:
 // the server passes the time in, and carries out the outputs.
 import ./desk { Desk, Writer }
+import ./outbox { ClientId, Outbox, Output }
 import ./program_time { Time }
-import ./protocol { Command, Message, Problem, Role, Status }
+import ./protocol { Command, Problem, Role, Status }
+import ./screen { AiredLine }
 
 // Without this, connections that never speak could use up the slots that a relief writer needs.
 const greeting_timeout_ms = 10_000
-
-pub type ClientId = Int
-
-pub type Output = send(ClientId, Message) | close(ClientId)
 
 type Client = new(deadline: Int) | greeted(Role)
 
@@ -21,27 +19,65 @@ pub type Relay {
   desk: Desk = Desk(),
   clients: Map<ClientId, Client> = Map(),
   announced_live: Text? = none,  // This is who writers and operators were last told is live.
-  outputs: List<Output> = [],
+  outbox: Outbox = Outbox(),
+}
+  // Each line that airs is sent to every encoder, once and in order, and to nobody else.
+  claim every method {
+    (old @desk.screen.aired).is_prefix_of(@desk.screen.aired) and every id: ClientId {
+      @outbox.cues_to(id) == (old @outbox).cues_to(id) + (old self).cues_owed(id, @desk)
+    }
+  }
+
+  // Messages only leave the outbox for the server.
+  claim every method except [take_outputs] { @outbox.taken == old @outbox.taken }
+
+  // A client keeps its role for as long as it's connected.
+  claim every method except [connect, disconnect] {
+    every id: ClientId {
+      (old self).role_of(id) is none or @role_of(id) == (old self).role_of(id)
+    }
+  }
+
+// Returns none unless the client has greeted the relay, and hasn't left.
+spec fn Relay.role_of(self, id: ClientId) -> Role? {
+  if @clients.get(id) is some(:greeted(role)) { role } else { none }
+}
+
+// Returns what this client has to be sent by the time that the desk has become `later`.
+spec fn Relay.cues_owed(self, id: ClientId, later: Desk) -> List<AiredLine> {
+  aired_since = later.screen.aired[min(@desk.screen.aired.size, later.screen.aired.size)..]
+  if @role_of(id) == :encoder { aired_since } else { [] }
 }
 
 pub fn Relay.new() -> Relay { Relay {} }
 
 // Returns what has to be done for clients since the last call, in order.
-pub fn Relay.take_outputs(edit self) -> List<Output> { replace(edit @outputs, []) }
+pub fn Relay.take_outputs(edit self) -> List<Output> {
+  claim result == old @outbox.waiting and @outbox.waiting == []
+
+  @outbox.take_waiting()
+}
 
 pub fn Relay.pending_lines(self) -> Int { @desk.pending.size }
 
 pub fn Relay.connect(edit self, id: ClientId, now: Time) {
+  claim every other: ClientId { other == id or @role_of(other) == (old self).role_of(other) }
+
   @clients[id] = :new(now + greeting_timeout_ms)
 }
 
 // Forgets a client. Any of its lines that are still to be handled are ignored.
 pub fn Relay.disconnect(edit self, id: ClientId) {
+  claim not @clients.has(id)
+  claim every other: ClientId { other == id or @role_of(other) == (old self).role_of(other) }
+
   @clients.swap_remove(id)
   @desk.leave(id)
 }
 
 pub fn Relay.receive(edit self, id: ClientId, line: [u8], now: Time) {
+  claim if (old @clients).get(id) is some(:new(_)) { @role_of(id) == protocol.parse_greeting(line) }
+
   match @clients.get(id) else return {
     :new(_) => {
       role = protocol.parse_greeting(line) else return @reject(id, :bad_greeting)
@@ -59,10 +95,10 @@ pub fn Relay.receive(edit self, id: ClientId, line: [u8], now: Time) {
 // another protocol, such as HTTP from a web page, so its connection is closed.
 pub fn Relay.reject(edit self, id: ClientId, problem: Problem) {
   is_new = (@clients.get(id) else return) is :new(_)
-  @send(id, :error(problem))
+  @outbox.send(id, :error(problem))
   if is_new {
     @disconnect(id)
-    @outputs.push(:close(id))
+    @outbox.close(id)
   }
 }
 
@@ -91,7 +127,7 @@ fn Relay.reject_silent_clients(edit self, now: Time) {
 fn Relay.air(edit self, now: Time) {
   line = @desk.air(now) else return
   for id, client in @clients {
-    if client is :greeted(:encoder) { @outputs.push(:send(id, :cue(line))) }
+    if client is :greeted(:encoder) { @outbox.send(id, :cue(line)) }
   }
 }
 
@@ -100,21 +136,23 @@ fn Relay.announce_live(edit self) {
   if live == @announced_live { return }
   @announced_live = live
   for id, client in @clients {
-    if client is :greeted(role) and follows_live(role) { @outputs.push(:send(id, :live(live))) }
+    if client is :greeted(role) and follows_live(role) { @outbox.send(id, :live(live)) }
   }
 }
 
 fn follows_live(role: Role) -> Bool { role is :writer(_) | :operator }
 
 fn Relay.greet(edit self, id: ClientId, role: Role, now: Time) {
+  proved require @role_of(id) is none
+
   @clients[id] = :greeted(role)
-  @send(id, :welcome(now))
-  if follows_live(role) { @send(id, :live(@announced_live)) }
+  @outbox.send(id, :welcome(now))
+  if follows_live(role) { @outbox.send(id, :live(@announced_live)) }
 }
 
 fn Relay.run(edit self, id: ClientId, role: Role, command: Command, now: Time) {
   match (command, role) {
-    (:status, _) => @send(id, :status(@status(now)))
+    (:status, _) => @outbox.send(id, :status(@status(now)))
     (:take_over, :writer(name)) => @take_over(Writer { id, name })
     (:cue(time, text), :writer(name)) => @submit(Writer { id, name }, time, text, now)
     (:take_over | :cue(_, _), :encoder | :operator) => @reject(id, :not_a_writer)
@@ -133,15 +171,16 @@ fn Relay.status(self, now: Time) -> Status {
 
 fn Relay.take_over(edit self, writer: Writer) {
   if @desk.take_over(writer) is some(outgoing) and outgoing.id != writer.id {
-    @send(outgoing.id, :relieved(writer.name))
+    @outbox.send(outgoing.id, :relieved(writer.name))
   }
 
-  @send(writer.id, :ok)
+  @outbox.send(writer.id, :ok)
 }
 
 fn Relay.submit(edit self, writer: Writer, time: Time, text: Str, now: Time) {
-  @desk.submit(writer, time, text, now) catch refusal { return @send(writer.id, :refused(refusal)) }
-  @send(writer.id, :ok)
-}
+  @desk.submit(writer, time, text, now) catch refusal {
+    return @outbox.send(writer.id, :refused(refusal))
+  }
 
-fn Relay.send(edit self, id: ClientId, take message: Message) { @outputs.push(:send(id, message)) }
+  @outbox.send(writer.id, :ok)
+}

@@ -3,9 +3,10 @@ import conns { Conns }
 import net
 import streams { LineReader }
 import tasks
+import ./outbox { ClientId }
 import ./program_time { Time }
 import ./protocol
-import ./relay { ClientId, Relay }
+import ./relay { Relay }
 
 const limits = conns.Limits {
   max_connections: 256,
