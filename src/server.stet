@@ -25,6 +25,9 @@ type Server {
 
 // Serves the listener's clients until the task is canceled.
 pub fn serve(listener: net.Conn) {
+  claim never uses Conns.send except [Server.deliver]
+  claim never uses Relay.take_outputs except [Server.deliver]
+
   var server = Server { started: Clock.monotonic() }
   while not tasks.is_canceled() {
     timeout = server.time_to_deadline()
@@ -102,10 +105,35 @@ fn Server.read_lines(edit self, id: ClientId, take bytes: List<u8>) {
 }
 
 fn Server.deliver(edit self) {
-  for output in @relay.take_outputs() {
+  // Each of the relay's outputs is carried out once, in order, on its own client's connection.
+  claim any Relay.take_outputs(_) returned outputs {
+    outputs.size == Conns.send.calls.size + Conns.close.calls.size
+  }
+
+  claim before Conns<ClientId>.send(_, id, bytes) {
+    any Relay.take_outputs(_) returned outputs {
+      outputs.get(Conns.send.calls.size + Conns.close.calls.size) is some(:send(to, message))
+        and to == id
+        and bytes == message.line().bytes + "\n"
+    }
+  }
+
+  claim before Conns<ClientId>.close(_, id) {
+    any Relay.take_outputs(_) returned outputs {
+      outputs.get(Conns.send.calls.size + Conns.close.calls.size) == :close(id)
+    }
+  }
+
+  claim Relay.take_outputs.calls.size == 1
+
+  // Skipping a message would leave a gap that the client couldn't detect.
+  claim after Conns<ClientId>.send(_, id, _) returned :full { Conns<ClientId>.abort(_, id) called }
+
+  for at, output in @relay.take_outputs() {
+    invariant at == Conns.send.calls.size + Conns.close.calls.size
+
     match output {
       :send(id, message) => {
-        // Skipping a message would leave a gap that the client couldn't detect.
         if @connections.send(id, "{message.line()}\n") is :full { @connections.abort(id) }
       }
       :close(id) => @connections.close(id)
