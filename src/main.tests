@@ -142,6 +142,17 @@ test "at a handoff, the outgoing writer stays live until her text has aired" wit
   })
 }
 
+test "a writer is relieved by another connection that has the same name" with scenarios {
+  with_running_relay(() => {
+    _ = send("hung", "WRITER ann\nTAKEOVER\n")
+    expect talk("fresh", "WRITER ann\nTAKEOVER\n") == "WELCOME T\nLIVE ann\nOK\n"
+    expect send("hung", "CUE 0 Hello\n") == "RELIEVED ann\nERROR not_your_turn\n"
+
+    close("hung")
+    expect send("fresh", "CUE 0 Hello\n") == "OK\n"
+  })
+}
+
 test "taking over twice changes nothing" with scenarios {
   with_relay(() => {
     _ = send("ann", "WRITER ann\nTAKEOVER\n")

@@ -29,7 +29,7 @@ pub type Message =
   | cue(AiredLine)
 
 pub fn parse_greeting(line: [u8]) -> Role? {
-  claim (result == :encoder) == (is_utf8(line) and line.word_list() == ["ENCODER"])
+  claim (result == :encoder) == is_just(line, "ENCODER")
   claim if result is some(:writer(name)) { line.word_list() == ["WRITER", name] and is_plain(name) }
 
   match (try line.utf8()).words().list() {
@@ -53,6 +53,8 @@ fn is_printable(word: Str) -> Bool {
 
 pub fn parse_command(line: [u8]) -> Command fails Problem {
   claim (succeeds and result is :cue(_, _)) == is_cue(line)
+  claim (succeeds and result is :take_over) == is_just(line, "TAKEOVER")
+  claim (succeeds and result is :status) == is_just(line, "STATUS")
 
   // A cue has the time that its writer gave it, and all of her words.
   claim if succeeds and result is :cue(time, text) {
@@ -75,6 +77,8 @@ pub fn parse_command(line: [u8]) -> Command fails Problem {
 }
 
 fn parse_time(digits: Str) -> Time? { Time.of(try digits.parse_digits(10)) }
+
+pub spec fn is_just(line: [u8], word: [u8]) -> Bool { is_utf8(line) and line.word_list() == [word] }
 
 // A cue is `CUE`, a time and some printable words.
 pub spec fn is_cue(line: [u8]) -> Bool {

@@ -3,7 +3,7 @@
 import ./desk { Desk, Writer }
 import ./outbox { ClientId, Outbox, Output }
 import ./program_time { Time }
-import ./protocol { Command, Problem, Role, Status }
+import ./protocol { Command, Message, Problem, Role, Status }
 import ./screen { AiredLine }
 
 // Without this, connections that never speak could use up the slots that a relief writer needs.
@@ -18,6 +18,7 @@ fn Client.greeting_deadline(self) -> Int? {
 pub type Relay {
   desk: Desk = Desk(),
   clients: Map<ClientId, Client> = Map(),
+  last_id: ClientId = 0,
   announced_live: Text? = none,  // This is who writers and operators were last told is live.
   outbox: Outbox = Outbox(),
 }
@@ -28,11 +29,15 @@ pub type Relay {
     }
   }
 
+  // Only a writer who's still connected can have the turn, and under her own name.
+  claim if @desk.turn is some(writer) { @role_of(writer.id) == :writer(writer.name) }
+  claim every id, _ in @clients { id <= @last_id }
+
   // Messages only leave the outbox for the server.
   claim every method except [take_outputs] { @outbox.taken == old @outbox.taken }
 
   // A client keeps its role for as long as it's connected.
-  claim every method except [connect, disconnect] {
+  claim every method except [disconnect] {
     every id: ClientId {
       (old self).role_of(id) is none or @role_of(id) == (old self).role_of(id)
     }
@@ -41,6 +46,11 @@ pub type Relay {
 // Returns none unless the client has greeted the relay, and hasn't left.
 spec fn Relay.role_of(self, id: ClientId) -> Role? {
   if @clients.get(id) is some(:greeted(role)) { role } else { none }
+}
+
+spec fn Relay.sent_since(self, earlier: Relay, id: ClientId) -> List<Message> {
+  sent = @outbox.sent_to(id)
+  sent[min(earlier.outbox.sent_to(id).size, sent.size)..]
 }
 
 // Returns what this client has to be sent by the time that the desk has become `later`.
@@ -60,15 +70,20 @@ pub fn Relay.take_outputs(edit self) -> List<Output> {
 
 pub fn Relay.pending_lines(self) -> Int { @desk.pending.size }
 
-pub fn Relay.connect(edit self, id: ClientId, now: Time) {
-  claim every other: ClientId { other == id or @role_of(other) == (old self).role_of(other) }
+// Returns the new client's id, which no other has had.
+pub fn Relay.connect(edit self, now: Time) -> ClientId {
+  claim old @last_id < result <= @last_id
+  claim @clients.get(result) == :new(now + 10_000)
 
-  @clients[id] = :new(now + greeting_timeout_ms)
+  @last_id += 1
+  @clients[@last_id] = :new(now + greeting_timeout_ms)
+  @last_id
 }
 
 // Forgets a client. Any of its lines that are still to be handled are ignored.
 pub fn Relay.disconnect(edit self, id: ClientId) {
   claim not @clients.has(id)
+  claim @desk.turn == if (old @desk.turn)?.id == id { none } else { old @desk.turn }
   claim every other: ClientId { other == id or @role_of(other) == (old self).role_of(other) }
 
   @clients.swap_remove(id)
@@ -77,6 +92,22 @@ pub fn Relay.disconnect(edit self, id: ClientId) {
 
 pub fn Relay.receive(edit self, id: ClientId, line: [u8], now: Time) {
   claim if (old @clients).get(id) is some(:new(_)) { @role_of(id) == protocol.parse_greeting(line) }
+
+  // Any writer can take over, and nothing else that a client sends changes whose turn it is.
+  claim if (old self).role_of(id) is some(:writer(name)) and protocol.is_just(line, "TAKEOVER") {
+    @desk.turn == Writer { id, name }
+  } else {
+    @desk.turn == old @desk.turn
+  }
+
+  // A writer who loses the turn is told who has it now. No other client hears of this line.
+  claim every other: ClientId {
+    if (old @desk.turn)?.id == other and @desk.turn is some(writer) and writer.id != other {
+      @sent_since(old self, other) == [:relieved(writer.name)]
+    } else {
+      other == id or @sent_since(old self, other) == []
+    }
+  }
 
   match @clients.get(id) else return {
     :new(_) => {
@@ -143,7 +174,7 @@ fn Relay.announce_live(edit self) {
 fn follows_live(role: Role) -> Bool { role is :writer(_) | :operator }
 
 fn Relay.greet(edit self, id: ClientId, role: Role, now: Time) {
-  proved require @role_of(id) is none
+  proved require @clients.get(id) is some(:new(_))
 
   @clients[id] = :greeted(role)
   @outbox.send(id, :welcome(now))
@@ -151,6 +182,8 @@ fn Relay.greet(edit self, id: ClientId, role: Role, now: Time) {
 }
 
 fn Relay.run(edit self, id: ClientId, role: Role, command: Command, now: Time) {
+  proved require @role_of(id) == role
+
   match (command, role) {
     (:status, _) => @outbox.send(id, :status(@status(now)))
     (:take_over, :writer(name)) => @take_over(Writer { id, name })
@@ -170,6 +203,8 @@ fn Relay.status(self, now: Time) -> Status {
 }
 
 fn Relay.take_over(edit self, writer: Writer) {
+  proved require @role_of(writer.id) == :writer(writer.name)
+
   if @desk.take_over(writer) is some(outgoing) and outgoing.id != writer.id {
     @outbox.send(outgoing.id, :relieved(writer.name))
   }

@@ -20,7 +20,6 @@ type Server {
   relay: Relay = Relay(),
   connections: Conns<ClientId> = Conns.new(limits),
   readers: Map<ClientId, LineReader> = Map(),  // There's one for each connection.
-  last_id: ClientId = 0,
 }
 
 // Serves the listener's clients until the task is canceled.
@@ -81,11 +80,9 @@ fn Server.handle(edit self, take event: conns.Event<ClientId>) {
 }
 
 fn Server.accept(edit self, take connection: net.Conn) {
-  @last_id += 1
-  id = @last_id
+  id = @relay.connect(@now())
   if not @connections.add(id, connection) { panic("a connection is only accepted if it fits") }
   @readers[id] = LineReader.new(protocol.max_line_bytes)
-  @relay.connect(id, @now())
 }
 
 // A line that never gets its ending is never passed on, since it may have been cut short.
