@@ -37,6 +37,8 @@ pub fn Desk.new() -> Desk { Desk {} }
 // Returns the name of the writer who's on air. After a takeover, that's still the outgoing writer
 // until the last of her pending text has aired.
 pub fn Desk.live_name(self) -> Text? {
+  claim result == if @pending.is_empty() { @turn?.name } else { @pending[0].writer_name }
+
   if @pending.first() is some(line) { line.writer_name } else { @turn?.name }
 }
 

@@ -23,6 +23,10 @@ pub spec fn Outbox.cues_to(self, id: ClientId) -> List<AiredLine> {
   @sent_to(id).flat_map(message => if message is :cue(line) { [line] } else { [] })
 }
 
+pub spec fn Outbox.last_live_to(self, id: ClientId) -> Message? {
+  @sent_to(id).filter(message => message is :live(_)).last()
+}
+
 pub fn Outbox.new() -> Outbox {
   claim every id: ClientId { result.sent_to(id) == [] }
 
@@ -32,6 +36,8 @@ pub fn Outbox.new() -> Outbox {
 pub fn Outbox.send(edit self, id: ClientId, take message: Message) {
   claim @sent_to(id) == (old self).sent_to(id) + [old message]
   claim every other: ClientId { other == id or @sent_to(other) == (old self).sent_to(other) }
+  claim @last_live_to(id)
+    == if old message is :live(_) { old message } else { (old self).last_live_to(id) }
 
   @waiting.push(:send(id, message))
 }

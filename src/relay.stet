@@ -33,6 +33,13 @@ pub type Relay {
   claim if @desk.turn is some(writer) { @role_of(writer.id) == :writer(writer.name) }
   claim every id, _ in @clients { id <= @last_id }
 
+  // Every writer and operator was last told the same name, and `advance` makes it the right one.
+  claim every id: ClientId {
+    if @role_of(id) is some(:writer(_) | :operator) {
+      @outbox.last_live_to(id) == :live(@announced_live)
+    }
+  }
+
   // Messages only leave the outbox for the server.
   claim every method except [take_outputs] { @outbox.taken == old @outbox.taken }
 
@@ -100,6 +107,12 @@ pub fn Relay.receive(edit self, id: ClientId, line: [u8], now: Time) {
     @desk.turn == old @desk.turn
   }
 
+  claim if (old self).role_of(id) is not none and protocol.is_just(line, "STATUS") {
+    @sent_since(old self, id) is [:status(status)]
+      and status.live == @desk.live_name()
+      and status.turn == @desk.turn?.name
+  }
+
   // A writer who loses the turn is told who has it now. No other client hears of this line.
   claim every other: ClientId {
     if (old @desk.turn)?.id == other and @desk.turn is some(writer) and writer.id != other {
@@ -125,6 +138,8 @@ pub fn Relay.receive(edit self, id: ClientId, line: [u8], now: Time) {
 // Answers a line that couldn't be read. A client that hasn't greeted the relay may be speaking
 // another protocol, such as HTTP from a web page, so its connection is closed.
 pub fn Relay.reject(edit self, id: ClientId, problem: Problem) {
+  claim identical(@desk, old @desk) and @announced_live == old @announced_live
+
   is_new = (@clients.get(id) else return) is :new(_)
   @outbox.send(id, :error(problem))
   if is_new {
@@ -142,12 +157,16 @@ pub fn Relay.next_deadline(self, now: Time) -> Int? {
 
 // Does what's due at this time. Call it after each of a client's events too.
 pub fn Relay.advance(edit self, now: Time) {
+  claim @announced_live == @desk.live_name()
+
   @air(now)
   @announce_live()
   @reject_silent_clients(now)
 }
 
 fn Relay.reject_silent_clients(edit self, now: Time) {
+  claim identical(@desk, old @desk) and @announced_live == old @announced_live
+
   overdue = @clients.filter_map((id, client) => {
     if (try client.greeting_deadline()) <= now { id } else { none }
   })
@@ -163,10 +182,18 @@ fn Relay.air(edit self, now: Time) {
 }
 
 fn Relay.announce_live(edit self) {
+  claim identical(@desk, old @desk) and @announced_live == @desk.live_name()
+
   live = @desk.live_name()
   if live == @announced_live { return }
   @announced_live = live
   for id, client in @clients {
+    invariant every each: ClientId {
+      if @role_of(each) is some(:writer(_) | :operator) and not _rest.has(each) {
+        @outbox.last_live_to(each) == :live(live)
+      }
+    }
+
     if client is :greeted(role) and follows_live(role) { @outbox.send(id, :live(live)) }
   }
 }
