@@ -60,20 +60,23 @@ pub fn Desk.leave(edit self, writer_id: Int) {
   if @is_turn_of(writer_id) { @turn = none }
 }
 
+pub spec fn Desk.accepts(self, writer_id: Int, cue_time: Time, text: Str, now: Time) -> Bool {
+  @turn?.id == writer_id
+    and cue_time <= now + 30_000
+    and @pending.size + wrap.wrap(text).size <= 128
+}
+
+pub spec fn lines_of_cue(writer_name: Text, cue_time: Time, text: Str) -> List<PendingLine> {
+  wrap.wrap(text).map(line => PendingLine { writer_name, cue_time, text: line })
+}
+
 // Queues all of a cue's lines, or none of them.
 pub fn Desk.submit(edit self, writer: Writer, cue_time: Time, text: Str, now: Time) fails Refusal {
-  claim succeeds
-    == ((old @turn)?.id == writer.id
-      and cue_time <= now + 30_000
-      and (old @pending).size + wrap.wrap(text).size <= 128)
-
+  claim succeeds == (old self).accepts(writer.id, cue_time, text, now)
   claim if fails { identical(self, old self) }
   claim if succeeds {
     @accepted == old @accepted + wrap.wrap(text)
-      and @pending
-        == old @pending + wrap.wrap(text).map(line => {
-          PendingLine { writer_name: writer.name, cue_time, text: line }
-        })
+      and @pending == old @pending + lines_of_cue(writer.name, cue_time, text)
   }
 
   claim @turn == old @turn and identical(@screen, old @screen)

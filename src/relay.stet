@@ -5,6 +5,7 @@ import ./outbox { ClientId, Outbox, Output }
 import ./program_time { Time }
 import ./protocol { Command, Message, Problem, Role, Status }
 import ./screen { AiredLine }
+import ./wrap
 
 // Without this, connections that never speak could use up the slots that a relief writer needs.
 const greeting_timeout_ms = 10_000
@@ -40,6 +41,9 @@ pub type Relay {
     }
   }
 
+  // Text is only added by a client's line.
+  claim every method except [receive, run, submit] { @desk.accepted == old @desk.accepted }
+
   // Messages only leave the outbox for the server.
   claim every method except [take_outputs] { @outbox.taken == old @outbox.taken }
 
@@ -64,6 +68,23 @@ spec fn Relay.sent_since(self, earlier: Relay, id: ClientId) -> List<Message> {
 spec fn Relay.cues_owed(self, id: ClientId, later: Desk) -> List<AiredLine> {
   aired_since = later.screen.aired[min(@desk.screen.aired.size, later.screen.aired.size)..]
   if @role_of(id) == :encoder { aired_since } else { [] }
+}
+
+spec fn Relay.has_answered_cue(
+  self,
+  earlier: Relay,
+  id: ClientId,
+  time: Time,
+  text: Str,
+  now: Time,
+) -> Bool {
+  if earlier.desk.accepts(id, time, text, now) {
+    @sent_since(earlier, id) == [:ok]
+      and earlier.role_of(id) is some(:writer(name))
+      and @desk.pending == earlier.desk.pending + desk.lines_of_cue(name, time, text)
+  } else {
+    @sent_since(earlier, id) != [:ok] and @desk.pending == earlier.desk.pending
+  }
 }
 
 pub fn Relay.new() -> Relay { Relay {} }
@@ -113,6 +134,20 @@ pub fn Relay.receive(edit self, id: ClientId, line: [u8], now: Time) {
       and status.turn == @desk.turn?.name
   }
 
+  // A cue that the desk can take is queued under its sender's name, and no other is.
+  claim if protocol.is_cue(line) and protocol.parse_command(line) returns :cue(time, text) {
+    @has_answered_cue(old self, id, time, text, now)
+  }
+
+  // If a writer is told that her cue was accepted, then every word that she sent will air.
+  claim if protocol.is_cue(line) and @sent_since(old self, id) == [:ok] {
+    wrap.words_on(@desk.accepted)
+      == wrap.words_on(old @desk.accepted)
+        + protocol.caption_of(line).flat_map(word => wrap.pieces_of(word))
+  } else {
+    @desk.accepted == old @desk.accepted
+  }
+
   // A writer who loses the turn is told who has it now. No other client hears of this line.
   claim every other: ClientId {
     if (old @desk.turn)?.id == other and @desk.turn is some(writer) and writer.id != other {
@@ -128,7 +163,12 @@ pub fn Relay.receive(edit self, id: ClientId, line: [u8], now: Time) {
       @greet(id, role, now)
     }
     :greeted(role) => {
-      if line.trim().is_empty() { return }
+      if line.trim().is_empty() {
+        // So no command is ever taken for a blank line.
+        prove line.word_list() == []
+        return
+      }
+
       command = protocol.parse_command(line) catch problem { return @reject(id, problem) }
       @run(id, role, command, now)
     }
@@ -210,6 +250,14 @@ fn Relay.greet(edit self, id: ClientId, role: Role, now: Time) {
 
 fn Relay.run(edit self, id: ClientId, role: Role, command: Command, now: Time) {
   proved require @role_of(id) == role
+  claim @desk.turn
+    == if command is :take_over and role is :writer(name) {
+      Writer { id, name }
+    } else {
+      old @desk.turn
+    }
+
+  claim if command is :cue(time, text) { @has_answered_cue(old self, id, time, text, now) }
 
   match (command, role) {
     (:status, _) => @outbox.send(id, :status(@status(now)))
