@@ -92,6 +92,8 @@ pub fn Desk.submit(edit self, writer: Writer, cue_time: Time, text: Str, now: Ti
 
 // Returns when the next line may air, or none if no line is waiting.
 pub fn Desk.next_air_time(self, now: Time) -> Int? {
+  claim result == if @pending.is_empty() { none } else { @screen.retime(@pending[0].cue_time, now) }
+
   @screen.retime((try @pending.first()).cue_time, now)
 }
 

@@ -190,6 +190,8 @@ pub fn Relay.reject(edit self, id: ClientId, problem: Problem) {
 
 // Returns when `advance` next has something to do, or none if it won't until a client acts.
 pub fn Relay.next_deadline(self, now: Time) -> Int? {
+  claim if @desk.next_air_time(now) is some(time) { result is some(deadline) and deadline <= time }
+
   var deadlines = @clients.filter_map((_, client) => client.greeting_deadline())
   if @desk.next_air_time(now) is some(time) { deadlines.push(time) }
   deadlines.min()
@@ -197,6 +199,8 @@ pub fn Relay.next_deadline(self, now: Time) -> Int? {
 
 // Does what's due at this time. Call it after each of a client's events too.
 pub fn Relay.advance(edit self, now: Time) {
+  claim @desk.screen.aired.size
+    == (old @desk).screen.aired.size + Int((old @desk).next_air_time(now) == now)
   claim @announced_live == @desk.live_name()
 
   @air(now)

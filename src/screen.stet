@@ -28,7 +28,13 @@ pub type Screen {
   claim every line in @aired { line.end <= @last_end }
   claim every at in 0..@aired.size - 1 { @aired[at].end <= @room_at }
   claim @aired.last()?.start == @last_start
+  claim @last_end == (@aired.last()?.end else 0)
+  claim @room_at == (@aired.get(@aired.size - 2)?.end else 0)
   claim @room_at <= @last_end <= (@last_start else 0) + 1920
+
+spec fn Screen.is_full_at(self, time: Int) -> Bool {
+  @aired is [.., upper, lower] and upper.is_shown_at(time) and lower.is_shown_at(time)
+}
 
 pub fn Screen.new() -> Screen {
   claim result.aired.is_empty()
@@ -40,6 +46,11 @@ pub fn Screen.new() -> Screen {
 pub fn Screen.retime(self, cue_time: Time, now: Time) -> Int {
   claim every line in @aired { line.start < result }
   claim result >= cue_time and result >= now
+
+  // A line that's due only waits for a later start than the last one's, or for room on the screen.
+  claim every time in max(cue_time, now)..result {
+    @aired.last() is some(last) and (time <= last.start or @is_full_at(time))
+  }
 
   // A line never waits for more than two seconds after the last one, except for its own time.
   claim result <= max(max(cue_time, now), (@aired.last()?.start else 0) + 2000)
