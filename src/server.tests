@@ -2,6 +2,7 @@
 import fake_net
 import sim
 import test_peers { Client, Step, send, with_peers }
+import ./model { Model }
 
 const relay_port = 7000
 
@@ -217,4 +218,178 @@ test "whatever the writers do, the words that air are those sent in turn, and no
   aired = Encoder.all().flat_map(line => line.text.words().map(word => (Text(word), line.start)))
   expect aired.map(word => word.0) == wanted.map(word => word.0)
   for index, (_, start) in aired { expect start >= wanted[index].1 }
+}
+
+// Runs a program with just these clients. Returns the lines that each of them received, each after
+// the time at which it came. The screen is checked at every step, as the peer "screen" sees it.
+fn transcripts(length: Duration, clients: [Client]) -> Map<Text, List<Text>> {
+  Network.set_faults(fake_net.no_faults)
+  var heard = Map<Text, List<Text>>()
+  listener = net.listen("127.0.0.1", 7000)
+  outcome = always(is_screen_valid, () => {
+    with_peers(
+      length,
+      [],
+      clients,
+      (event, received) => {
+        while test_peers.read_line(edit received) is some(bytes) {
+          line = bytes.utf8_lossy()
+          heard.get_or_insert(event.peer, []).push("{event.at_ms} {line}")
+          if event.peer == "screen" and parse_seen(event.at_ms, line) is some(seen) {
+            Encoder.add(seen)
+          }
+        }
+
+        []
+      },
+      () => serve(listener),
+    )
+  })
+
+  expect outcome.unfinished_steps.is_empty()
+  heard
+}
+
+// A seat is taken by one connection after another. Two of the writers have the same name.
+table Seat     | greeting: Str {
+  ann          | "WRITER ann"
+  other_ann    | "WRITER ann"
+  bob          | "WRITER bob"
+  main_encoder | "ENCODER"
+  backup       | "ENCODER"
+  operator     | "OPERATOR"
+}
+
+type Exit = hang_up | stop_sending | reset
+type Lead = near(Offset) | longest | too_long
+
+// Four or five floods fill the backlog.
+type Length = phrase(WordCount) | flood
+
+type Deed =
+  | take_over(Seat)
+  | cue(Seat, Lead, Length)
+  | cue_in_turn(Lead, Length)
+  | status(Seat)
+  | come_or_go(Seat, Exit)
+
+type Deeds = List<(Pause, Deed)> where it.size <= 40
+
+// The clients' scripts for a program, and the model's account of it.
+type Rehearsal {
+  model: Model = Model(),
+  scripts: List<Client> = [],
+  seated: Map<Seat, Text> = Map(),
+  last_writer: Seat = :ann,
+}
+
+fn Rehearsal.act(edit self, peer: Str, take action: test_peers.Action) {
+  @scripts.push(Client { name: peer, steps: [Step { after_ms: @model.now, action }] })
+}
+
+fn Rehearsal.say(edit self, peer: Str, line: Str) { @act(peer, :send(concat([line, "\n"]))) }
+
+fn Rehearsal.join(edit self, peer: Str, greeting: Str) {
+  opening: List<Step> = [Step { after_ms: @model.now, action: :dial(relay_port) }]
+  @scripts.push(Client { name: peer, steps: opening + [send(0, "{greeting}\n")] })
+  @model.join(peer, greeting)
+  @model.wait(1)
+}
+
+// Returns the seat's peer, which first connects if the seat is empty.
+fn Rehearsal.peer_at(edit self, seat: Seat) -> Text {
+  if @seated.get(seat) is some(peer) { return peer }
+  peer = "{seat.name}{@scripts.size}"
+  @seated[seat] = peer
+  @join(peer, seat.greeting)
+  peer
+}
+
+fn Rehearsal.leave(edit self, peer: Str, exit: Exit) {
+  // If a line aired just as a client left, it would be right for the client to hear of it or not.
+  while @model.has_just_aired() { @model.wait(1) }
+  @act(peer, match exit {
+    :hang_up => :close
+    :stop_sending => :shutdown
+    :reset => :reset
+  })
+
+  @model.leave(peer)
+}
+
+fn Rehearsal.cue(edit self, seat: Seat, lead: Lead, length: Length) {
+  peer = @peer_at(seat)
+  offset = match lead {
+    :near(ms) => ms
+    :longest => 30_000
+    :too_long => 30_001
+  }
+
+  time = max(@model.now + offset, 0)
+  count = match length {
+    :phrase(words) => words
+    :flood => 75
+  }
+
+  words = List.filled_by(count, n => "cué{@scripts.size}word{n}")
+  @say(peer, "CUE {time} {words.join(" ")}")
+  @model.cue(peer, time, words)
+}
+
+fn Rehearsal.perform(edit self, deed: Deed) {
+  match deed {
+    :take_over(seat) => {
+      peer = @peer_at(seat)
+      if seat.greeting.starts_with("WRITER") { @last_writer = seat }
+      @say(peer, "TAKEOVER")
+      @model.take_over(peer)
+    }
+    :cue(seat, lead, length) => @cue(seat, lead, length)
+    :cue_in_turn(lead, length) => @cue(@last_writer, lead, length)
+    :status(seat) => {
+      peer = @peer_at(seat)
+      @say(peer, "STATUS")
+      @model.status(peer)
+    }
+    :come_or_go(seat, exit) => {
+      if @seated.swap_remove(seat) is some(peer) { @leave(peer, exit) } else { _ = @peer_at(seat) }
+    }
+  }
+}
+
+// Seats everyone, gives ann the turn, and does the deeds. Returns what each client heard.
+fn check_against_model(deeds: [(Pause, Deed)]) -> Map<Text, List<Text>> {
+  var rehearsal = Rehearsal {}
+  rehearsal.join("screen", "ENCODER")
+  for seat in Seat.all { _ = rehearsal.peer_at(seat) }
+  rehearsal.perform(:take_over(:ann))
+  for (pause, deed) in deeds {
+    rehearsal.model.wait(pause + 1)
+    rehearsal.perform(deed)
+  }
+
+  rehearsal.model.wait_until_all_aired()
+  heard = transcripts(10m, rehearsal.scripts)
+  for peer, lines in rehearsal.model.heard { expect (peer, heard.get(peer)) == (peer, some(lines)) }
+  heard
+}
+
+test "every client hears just what the model says, at the same millisecond" (deeds: Deeds) {
+  _ = check_against_model(deeds)
+}
+
+test "a full backlog airs through a handoff and a change of encoders, as the model says" {
+  floods: List<(Pause, Deed)> = List.filled(5, (0, Deed.cue_in_turn(:longest, :flood)))
+  heard = check_against_model(
+    floods + [
+      (0, :take_over(:bob)),
+      (0, :cue_in_turn(:near(0), :phrase(2))),
+      (0, :come_or_go(:ann, each(Exit.all))),
+      (0, :come_or_go(:backup, :reset)),
+      (1500, :come_or_go(:backup, :reset)),
+      (0, :status(:operator)),
+    ]
+  )
+
+  expect heard.any((_, lines) => lines.any(line => line.ends_with("ERROR backlog_full")))
 }

@@ -1,0 +1,125 @@
+// A slow, plain relay that's written from README.md and NOTES.md. It works out all that each client
+// should hear, and when. It shares no code with the real one, so that a slip can't change both.
+
+data Member { peer: Text, role: Text, name: Text }
+data Waiting { writer_name: Text, time: Int, text: Text }
+data Span { start: Int, end: Int }
+
+pub type Model {
+  pub readonly now: Int = 0,
+  pub readonly heard: Map<Text, List<Text>> = Map(),  // Each line begins with when it's heard.
+  members: List<Member> = [],
+  turn: Member? = none,
+  waiting: List<Waiting> = [],
+  aired: List<Span> = [],
+  live: Text = "-",
+}
+
+pub fn Model.new() -> Model { Model {} }
+
+pub fn Model.join(edit self, peer: Str, greeting: Str) {
+  (role, name) = greeting.cut(' ')
+  @members.push(Member { peer, role, name: name else "" })
+  @tell(peer, "WELCOME {@now}")
+  if role != "ENCODER" { @tell(peer, "LIVE {@live}") }
+}
+
+pub fn Model.leave(edit self, peer: Str) {
+  @members.retain(member => member.peer != peer)
+  if @turn?.peer == peer { @turn = none }
+  @settle()
+}
+
+pub fn Model.take_over(edit self, peer: Str) {
+  member = @member(peer)
+  if member.role != "WRITER" { return @tell(peer, "ERROR not_a_writer") }
+  if @turn is some(outgoing) and outgoing.peer != peer {
+    @tell(outgoing.peer, "RELIEVED {member.name}")
+  }
+
+  @turn = member
+  @tell(peer, "OK")
+  @settle()
+}
+
+// Each of the words has to fit on a line.
+pub fn Model.cue(edit self, peer: Str, time: Int, words: [Text]) {
+  member = @member(peer)
+  lines = fill_lines(words)
+  if member.role != "WRITER" { return @tell(peer, "ERROR not_a_writer") }
+  if @turn?.peer != peer { return @tell(peer, "ERROR not_your_turn") }
+  if time - @now > 30_000 { return @tell(peer, "ERROR too_far_ahead") }
+  if @waiting.size + lines.size > 128 { return @tell(peer, "ERROR backlog_full") }
+
+  for text in lines {
+    @waiting.push(Waiting { writer_name: member.name, time, text })
+  }
+
+  @tell(peer, "OK")
+  @settle()
+}
+
+pub fn Model.status(edit self, peer: Str) {
+  turn = @turn?.name else "-"
+  encoders = @members.count(member => member.role == "ENCODER")
+  @tell(
+    peer,
+    "STATUS clock={@now} live={@live} turn={turn} pending={@waiting.size} encoders={encoders}",
+  )
+}
+
+// It tries every millisecond, so it needs no rule for when a line will be due.
+pub fn Model.wait(edit self, ms: Int) {
+  for _ in 0..ms {
+    @now += 1
+    if not @waiting.is_empty() { @settle() }
+  }
+}
+
+pub fn Model.wait_until_all_aired(edit self) {
+  while not @waiting.is_empty() { @wait(1) }
+}
+
+pub fn Model.has_just_aired(self) -> Bool { @aired.last()?.start == @now }
+
+fn Model.settle(edit self) {
+  next = @waiting.first()
+  if next is some(line) and line.time <= @now and not @has_just_aired() and @has_room() {
+    reading_ms = max(1000, 60 * line.text.char_count())
+    end = max(@now + reading_ms, @aired.last()?.end else 0)
+    @aired.push(Span { start: @now, end })
+    @tell_all(["ENCODER"], "CUE {@now} {end} {line.text}")
+    @waiting.remove(0)
+  }
+
+  live: Text = @waiting.first()?.writer_name else @turn?.name else "-"
+  if live != @live { @tell_all(["WRITER", "OPERATOR"], "LIVE {live}") }
+  @live = live
+}
+
+fn Model.has_room(self) -> Bool { @aired.last_items(2).count(span => span.end > @now) < 2 }
+
+fn Model.member(self, peer: Str) -> Member {
+  @members.first_where(member => member.peer == peer) else panic("{peer} has joined")
+}
+
+fn Model.tell(edit self, peer: Str, line: Str) {
+  @heard.get_or_insert(peer, []).push("{@now} {line}")
+}
+
+fn Model.tell_all(edit self, roles: [Str], line: Str) {
+  for member in @members.filter(each => roles.has(each.role)) { @tell(member.peer, line) }
+}
+
+fn fill_lines(words: [Text]) -> List<Text> {
+  var lines = List<Text>()
+  for word in words {
+    if lines.last() is some(last) and "{last} {word}".char_count() <= 32 {
+      lines[lines.size - 1] += " {word}"
+    } else {
+      lines.push(word)
+    }
+  }
+
+  lines
+}
