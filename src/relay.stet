@@ -197,15 +197,17 @@ pub fn Relay.next_deadline(self, now: Time) -> Int? {
   deadlines.min()
 }
 
-// Does what's due at this time. Call it after each of a client's events too.
-pub fn Relay.advance(edit self, now: Time) {
-  claim @desk.screen.aired.size
-    == (old @desk).screen.aired.size + Int((old @desk).next_air_time(now) == now)
+// Does what's due at this time, and returns true if a line aired. Call it after each of a client's
+// events too.
+pub fn Relay.advance(edit self, now: Time) -> Bool {
+  claim result == ((old @desk).next_air_time(now) == now)
+  claim @desk.screen.aired.size == (old @desk).screen.aired.size + Int(result)
   claim @announced_live == @desk.live_name()
 
-  @air(now)
+  has_aired = @air(now)
   @announce_live()
   @reject_silent_clients(now)
+  has_aired
 }
 
 fn Relay.reject_silent_clients(edit self, now: Time) {
@@ -218,11 +220,13 @@ fn Relay.reject_silent_clients(edit self, now: Time) {
   for id in overdue { @reject(id, :bad_greeting) }
 }
 
-fn Relay.air(edit self, now: Time) {
-  line = @desk.air(now) else return
+fn Relay.air(edit self, now: Time) -> Bool {
+  line = @desk.air(now) else return false
   for id, client in @clients {
     if client is :greeted(:encoder) { @outbox.send(id, :cue(line)) }
   }
+
+  true
 }
 
 fn Relay.announce_live(edit self) {

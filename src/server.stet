@@ -19,7 +19,8 @@ type Server {
   started: MonotonicTime,
   relay: Relay = Relay(),
   connections: Conns<ClientId> = Conns.new(limits),
-  readers: Map<ClientId, LineReader> = Map(),  // There's one for each connection.
+  readers: Map<ClientId, LineReader> = Map(),         // There's one for each connection.
+  set_aside: Deque<conns.Event<ClientId>> = Deque(),  // the rest of this round's events
 }
 
 // Serves the listener's clients until the task is canceled.
@@ -34,7 +35,7 @@ pub fn serve(listener: net.Conn) {
     server.advance()
 
     // A busy round can have a long list of events, and a line that's due mustn't wait for them all.
-    while server.connections.next() is some(event) {
+    while server.next_event() is some(event) {
       server.handle(event)
       server.advance()
     }
@@ -55,8 +56,29 @@ fn Server.time_to_deadline(self) -> Duration {
 }
 
 fn Server.advance(edit self) {
-  @relay.advance(@now())
+  has_aired = @relay.advance(@now())
   @deliver()
+  if has_aired { @write_in_mid_round() }
+}
+
+fn Server.next_event(edit self) -> conns.Event<ClientId>? {
+  @set_aside.pop_front() else @connections.next()
+}
+
+// Only a wait writes to the sockets, and only once all of the round's events have been taken. So
+// this sets them aside, and waits for no time.
+fn Server.write_in_mid_round(edit self) {
+  while @connections.next() is some(event) {
+    // A new connection is only sure to fit if it's added before the next one is taken.
+    if event is :accepted(_, _) { @handle(event) } else { @set_aside.push_back(event) }
+  }
+
+  if @set_aside.is_empty() { return }  // The loop is about to wait anyway.
+
+  // If this wait read too, a flood could add events faster than they're handled.
+  for id, _ in @readers { @connections.pause(id, true) }
+  tasks.limit_waits(0s, () => @connections.wait())
+  for id, _ in @readers { @connections.pause(id, false) }
 }
 
 fn Server.handle(edit self, take event: conns.Event<ClientId>) {

@@ -220,9 +220,24 @@ test "whatever the writers do, the words that air are those sent in turn, and no
   for index, (_, start) in aired { expect start >= wanted[index].1 }
 }
 
-// Runs a program with just these clients. Returns the lines that each of them received, each after
-// the time at which it came. The screen is checked at every step, as the peer "screen" sees it.
-fn transcripts(length: Duration, clients: [Client]) -> Map<Text, List<Text>> {
+// Work takes no time in a simulation, so this makes each look at the clock take some.
+type BusyClock { work_time: Duration }
+
+BusyClock is Clock {
+  forward now, monotonic_micros
+
+  fn monotonic(self) -> MonotonicTime {
+    if @work_time > 0s { sim.block_core(@work_time) }
+    Clock.monotonic()
+  }
+}
+
+// `heard` has the lines that each client received, each after the time at which it came.
+data Transcripts { heard: Map<Text, List<Text>>, traffic: List<fake_net.Traffic> }
+
+// Runs a program with just these clients. The screen is checked at every step, as the peer "screen"
+// sees it.
+fn transcripts(length: Duration, clients: [Client], work_time: Duration = 0s) -> Transcripts {
   Network.set_faults(fake_net.no_faults)
   var heard = Map<Text, List<Text>>()
   listener = net.listen("127.0.0.1", 7000)
@@ -242,12 +257,12 @@ fn transcripts(length: Duration, clients: [Client]) -> Map<Text, List<Text>> {
 
         []
       },
-      () => serve(listener),
+      () => with Clock = BusyClock { work_time } { serve(listener) },
     )
   })
 
   expect outcome.unfinished_steps.is_empty()
-  heard
+  Transcripts { heard, traffic: outcome.traffic }
 }
 
 // A seat is taken by one connection after another. Two of the writers have the same name.
@@ -369,7 +384,7 @@ fn check_against_model(deeds: [(Pause, Deed)]) -> Map<Text, List<Text>> {
   }
 
   rehearsal.model.wait_until_all_aired()
-  heard = transcripts(10m, rehearsal.scripts)
+  heard = transcripts(10m, rehearsal.scripts).heard
   for peer, lines in rehearsal.model.heard { expect (peer, heard.get(peer)) == (peer, some(lines)) }
   heard
 }
@@ -392,4 +407,62 @@ test "a full backlog airs through a handoff and a change of encoders, as the mod
   )
 
   expect heard.any((_, lines) => lines.any(line => line.ends_with("ERROR backlog_full")))
+}
+
+// Returns when the relay first read or wrote this text. A busy relay delays the simulated peers
+// too, so what they hear can't show that.
+fn Transcripts.time_on_wire(self, text: Str) -> Int {
+  first = @traffic.first_where(each => {
+    each.side is :server
+      and each.kind is :sent(bytes) | :received(bytes, _)
+      and bytes.contains(text)
+  })
+
+  first?.at else panic("the relay never read or wrote {text}")
+}
+
+fn Transcripts.status_clock(self, peer: Str) -> Int? {
+  line = try @heard.get(peer)?.first_where(each => each.contains("STATUS"))
+  (try line.words().get(2)).trim_prefix("clock=").to_int()
+}
+
+test "lines that fall due in a busy round reach the encoder without waiting for it to end" {
+  cues = send(3000, "TAKEOVER\nCUE 5100 One.\nCUE 5100 Two.\n")
+  crowd = List.filled_by(200, n => client("op{n}", "OPERATOR", [
+    send(5000, "STATUS\n"),
+    send(50, "DANCE\n"),
+  ]))
+  newcomer = Client {
+    name: "newcomer",
+    steps: [Step { after_ms: 5000, action: :dial(relay_port) }, send(0, "OPERATOR\n")],
+  }
+
+  clients = [client("screen", "ENCODER", []), writer("ann", [cues]), newcomer] + crowd
+  run = transcripts(20s, clients, work_time: 1ms)
+
+  // The round begins at 5000, and each of its events takes 3 ms.
+  last_event_at = run.status_clock("op199") else panic("op199 got no status")
+  expect aired_text() == ["One.", "Two."]
+  expect 5100 <= Encoder.all()[0].start <= 5103
+  for line in Encoder.all() {
+    expect run.time_on_wire("CUE {line.start} {line.end} ") < last_event_at
+  }
+
+  // Nothing more is read until the round is over, and then nobody is left out.
+  expect run.time_on_wire("DANCE") > last_event_at
+  expect (run.heard.get("newcomer") else []).any(line => line.ends_with("LIVE ann"))
+  for operator in crowd {
+    replies = (run.heard.get(operator.name) else []).last_items(2)
+    expect replies[0].contains(" STATUS ") and replies[1].ends_with(" ERROR bad_command")
+  }
+}
+
+test "each of the takeovers in one round is announced" {
+  run = transcripts(5s, [
+    writer("ann", [send(1000, "TAKEOVER\n")]),
+    writer("bob", [send(1000, "TAKEOVER\n")]),
+    client("op", "OPERATOR", []),
+  ])
+
+  expect run.heard.get("op") == ["0 WELCOME 0", "0 LIVE -", "1000 LIVE ann", "1000 LIVE bob"]
 }
