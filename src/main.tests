@@ -46,6 +46,16 @@ test "a client that doesn't begin with a greeting is turned away" with scenarios
   })
 }
 
+test "after a first line that's too long, the rest is ignored" with scenarios {
+  with_relay(() => {
+    too_long = "x".repeat(1024) + "\n"
+    reply = write_bytes("noise", "{too_long}{too_long}WRITER eve\nTAKEOVER\n", 1s)
+    expect reply.bytes() == "ERROR line_too_long\n"
+    expect reply.is_closed()
+    expect talk("op", "OPERATOR\n") == "WELCOME T\nLIVE -\n"
+  })
+}
+
 test "a client has ten seconds to greet the relay, and can then stay silent" with scenarios {
   with_running_relay(() => {
     _ = send("op", "OPERATOR\n")
@@ -110,6 +120,15 @@ test "only a writer who has taken over can put text on air" with scenarios {
     expect send("ann", "CUE 0 Hello\n") == "ERROR not_your_turn\n"
     expect send(each("op", "encoder"), each("TAKEOVER\n", "CUE 0 Hello\n"))
       == "ERROR not_a_writer\n"
+    expect send("encoder", "") == ""
+  })
+}
+
+test "no part of a cue with a direction mark reaches the encoder" with scenarios {
+  with_running_relay(() => {
+    _ = send("encoder", "ENCODER\n")
+    _ = send("ann", "WRITER ann\nTAKEOVER\n")
+    expect send("ann", "CUE 0 The score is \u{202e}21\n") == "ERROR bad_text\n"
     expect send("encoder", "") == ""
   })
 }

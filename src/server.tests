@@ -466,3 +466,42 @@ test "each of the takeovers in one round is announced" {
 
   expect run.heard.get("op") == ["0 WELCOME 0", "0 LIVE -", "1000 LIVE ann", "1000 LIVE bob"]
 }
+
+test "clients can leave in any way during a busy round in which a line airs" {
+  exit = Step { action: each(test_peers.Action.close, :shutdown, :reset) }
+  crowd = List.filled_by(50, n => client("backup{n}", "ENCODER", [send(5000, "STATUS\n"), exit]))
+  others = [
+    client("screen", "ENCODER", []),
+    writer("ann", [send(3000, "TAKEOVER\nCUE 5100 One.\n"), Step { ..exit, after_ms: 2000 }]),
+    writer("bob", [send(8000, "TAKEOVER\nCUE 0 Two.\n")]),
+    client("op", "OPERATOR", [send(15_000, "STATUS\n")]),
+  ]
+
+  run = transcripts(20s, crowd + others, work_time: 1ms)
+  expect aired_text() == ["One.", "Two."]
+  expect run.heard.get("op")?.last()?.ends_with("live=bob turn=bob pending=0 encoders=1") == true
+}
+
+test "a writer who closes her sending side still gets her replies, and loses the turn" {
+  run = transcripts(5s, [
+    client("screen", "ENCODER", []),
+    writer("ann", [send(1000, "TAKEOVER\nCUE 2000 Goodnight.\n"), Step { action: :shutdown }]),
+    client("op", "OPERATOR", [send(1500, "STATUS\n")]),
+  ])
+
+  expect run.heard.get("ann") == ["0 WELCOME 0", "0 LIVE -", "1000 OK", "1000 OK", "1000 LIVE ann"]
+  expect run.heard.get("op")?.last_items(2)
+    == ["1500 STATUS clock=1500 live=ann turn=- pending=1 encoders=1", "2000 LIVE -"]
+  expect aired_text() == ["Goodnight."]
+}
+
+test "a client that's silent doesn't delay a line, and is turned away at exactly ten seconds" {
+  run = transcripts(20s, [
+    client("screen", "ENCODER", []),
+    Client { name: "silent", steps: [Step { after_ms: 100, action: :dial(relay_port) }] },
+    writer("ann", [send(1000, "TAKEOVER\nCUE 2000 Before.\nCUE 15000 After.\n")]),
+  ])
+
+  expect run.heard.get("silent") == ["10100 ERROR bad_greeting"]
+  expect Encoder.all().map(line => line.at) == [2000, 15_000]
+}

@@ -4,6 +4,7 @@ import net
 import settings
 import streams { LineReader }
 import tasks
+import unix
 
 type Client { connection: net.Conn, lines: LineReader = LineReader.new(4096) }
 
@@ -91,16 +92,24 @@ fn check_cues(edit encoder: Client, wanted: [Str]) {
   }
 }
 
-fn main() {
+fn with_relay<E>(port: net.Port, stop_with: unix.SignalKind, check: fn() fails E) {
   program = Env.get("PROGRAM") else panic("PROGRAM isn't set")
-  port = settings.port("PORT") else panic("PORT isn't set")
   command = exec.any_program(program, ["--listen", "127.0.0.1:{port}"])
   :started(relay) = exec.start(command, exec.Start { output: :pipe, error: :inherit })
     else panic("the relay didn't start")
   if Exec.stream(relay, :output)?.next() is none { panic("the relay didn't start") }
 
-  check_reader_that_stops(port)
-  check_handoff_when_full(port)
+  check()
 
-  if exec.stop(relay, :term, 10s) is not :exited(0) { panic("the relay didn't stop cleanly") }
+  if exec.stop(relay, stop_with, 10s) is not :exited(0) { panic("the relay didn't stop cleanly") }
+}
+
+fn main() {
+  port = settings.port("PORT") else panic("PORT isn't set")
+  with_relay(port, stop_with: :term, () => {
+    check_reader_that_stops(port)
+    check_handoff_when_full(port)
+  })
+
+  with_relay(port, stop_with: :int, () => { _ = join(port, "ENCODER") })
 }
