@@ -448,6 +448,9 @@ test "lines that fall due in a busy round reach the encoder without waiting for 
     expect run.time_on_wire("CUE {line.start} {line.end} ") < last_event_at
   }
 
+  // The rest of the round keeps its order.
+  expect crowd.map(operator => run.status_clock(operator.name) else 0).is_sorted()
+
   // Nothing more is read until the round is over, and then nobody is left out.
   expect run.time_on_wire("DANCE") > last_event_at
   expect (run.heard.get("newcomer") else []).any(line => line.ends_with("LIVE ann"))
@@ -493,6 +496,19 @@ test "a writer who closes her sending side still gets her replies, and loses the
   expect run.heard.get("op")?.last_items(2)
     == ["1500 STATUS clock=1500 live=ann turn=- pending=1 encoders=1", "2000 LIVE -"]
   expect aired_text() == ["Goodnight."]
+}
+
+test "a writer who has stopped reading loses the turn as soon as she closes her sending side" {
+  run = transcripts(5s, [
+    writer("ann", [
+      Step { after_ms: 500, action: :limit_reads(0, 0) },
+      send(500, "TAKEOVER\n" + "STATUS\n".repeat(4000)),
+      Step { after_ms: 1000, action: :shutdown },
+    ]),
+    client("op", "OPERATOR", []),
+  ])
+
+  expect run.heard.get("op") == ["0 WELCOME 0", "0 LIVE -", "1000 LIVE ann", "2000 LIVE -"]
 }
 
 test "a client that's silent doesn't delay a line, and is turned away at exactly ten seconds" {
