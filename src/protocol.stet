@@ -69,7 +69,6 @@ pub fn parse_command(line: [u8]) -> Command fails Problem {
       time = parse_time(digits) else fail Problem.bad_time
       caption = words[2..]
       if caption.is_empty() or not caption.all(word => is_printable(word)) { fail Problem.bad_text }
-      proof joined_words(caption_of(line))
       :cue(time, caption.join(" "))
     }
     else => fail Problem.bad_command
@@ -106,15 +105,6 @@ pub spec fn cue_time_of(line: [u8]) -> Int? { (try line.word_list().get(1)).pars
 
 pub spec fn caption_of(line: [u8]) -> List<List<u8>> {
   if line.word_list().size < 2 { [] } else { line.word_list()[2..] }
-}
-
-spec fn is_word(word: [u8]) -> Bool {
-  word.size > 0 and every byte in word { not byte.is_space() }
-}
-
-proof fn joined_words(words: [[u8]]) {
-  require every word in words { is_word(word) }
-  claim words.join(" ").word_list() == words
 }
 
 // Returns the message without a line ending.
