@@ -1,7 +1,7 @@
 # Notes
 
 ## Open questions
-- **Who may connect?** The spec has no sign-in, so anyone who can reach the port can take over the captions. The relay assumes a studio network.
+- **Who may connect?** The spec has no sign-in, so anyone who can reach the port can take over the captions. The relay assumes a studio network. Nor is there a limit on a client's pace, so many that flood the relay can make a new cue wait for seconds to be read. Lines that are already queued still go out on time.
 - **What is a writer's "pending text"?** Here it's every cue that the relay has accepted and not yet aired. A cue that's still on the wire when someone takes over is refused whole, and its writer is told.
 - **Should a long backlog be cut short at a handoff?** Here it never is. If the outgoing writer has filled the queue, the incoming writer's text waits for up to about two and a half minutes.
 - **What are cue times measured from?** Here they're milliseconds since the relay started. A broadcast's own timecode would need a way to set that clock.
@@ -20,10 +20,12 @@
 - A line stays up for 60 ms for each character and at least a second, and never leaves before the line above it. A third line waits for room. So at most two lines air each second, and writers should send phrases and not single words.
 - Cues are never sorted by time or joined together. One that's out of order airs after those that arrived before it.
 - A character is a Unicode code point. Runs of ASCII white space become one space. A word of over 32 characters starts a new line, and is cut every 32 with no hyphen.
+- Text is also unprintable if it has a line or paragraph separator, or a private-use character from U+10FE80 to U+10FEFF. Joiners and no-break spaces are allowed.
 - A takeover needs nobody's consent and is never refused, so a writer whose connection has hung can always be replaced.
-- A name is one printable word of up to 32 characters, other than `-`. Two connections may use the same one, and are still different writers.
+- A name is one printable word of up to 32 characters, other than `-`. Two connections may use the same one, and are still different writers. A handoff between them sends `RELIEVED`, but no `LIVE`, since the name hasn't changed.
 - When a writer disconnects, her turn ends and her accepted cues still air. A line without its ending is dropped.
 - There can be several encoders. Each gets the lines that air after its greeting, and nothing is replayed.
+- A first line that's too long gets `line_too_long`, and its connection is closed.
 - After the greeting, blank lines are ignored, a bad line doesn't end the connection, and a client may stay silent for any time. Closing its sending side counts as leaving.
 - There can be 256 connections, and further clients wait. A client is dropped if 1 MiB is waiting for it, or it accepts none of what's waiting for 30 seconds.
 - Nothing is saved. SIGTERM or Ctrl-C closes the connections without airing what's pending, and logs how many lines that was. After a restart, the clock begins again at 0.

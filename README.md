@@ -46,12 +46,34 @@ After a takeover, the outgoing writer stays live until all her accepted cues hav
 | `backlog_full` | Over 128 lines would be waiting |
 
 ## What's proved
+**The screen**
 - Each line that airs starts later than the one before it, whoever wrote them, and no more than two are ever shown at once.
-- Wrapping gives lines of at most 32 characters, which hold the text's words in order. Only a word that's longer than a line is split, and it loses nothing.
-- Retiming gives a time after every line that has aired, and never before the cue's own time or the present.
-- A cue is accepted exactly when it's its writer's turn, it isn't too far ahead, and it fits in the backlog. A refused cue changes nothing.
+- Retiming gives a time after every line that has aired, and never before the cue's own time or the present. Beyond that, a line only waits while two others are shown.
+
+**The text**
+- A line is read as a cue exactly when it's `CUE`, a time and some printable words. No cue or name that's accepted has a control character or a direction mark.
+- A cue is accepted exactly when it's its writer's turn, it isn't too far ahead, and it fits in the backlog. Then she gets `OK`, and all the words that she sent are queued in order, with her name and her time. Nothing else is ever queued.
+- Wrapping gives lines of at most 32 characters. Only a word that's longer than a line is split, and it loses nothing.
 - Accepted lines leave the queue only by airing, once each and in order. So at a handoff no cue is cut in two, and the outgoing writer's text comes first.
-- No index or sum in the relay's own code can fail, apart from its count of connections.
+
+**The clients**
+- Each line that airs is sent once, in order, to every encoder that has greeted the relay and hasn't left, and to nobody else.
+- Any writer's `TAKEOVER` gives her the turn, and no other command moves it. The writer who had it is sent `RELIEVED`, even if they have the same name. Only a connected writer can have the turn.
+- The live writer is the author of the next line to air, or if none is waiting, whoever has the turn. `STATUS` names her, and whose turn it is.
+- Whenever the relay looks at what's due, it airs the next line if it may. After that, the last `LIVE` that each writer and operator was sent names the live writer.
+- The relay's messages are passed to their clients' connections once each and in order. A connection with no room for one is dropped, so it never skips a message.
+
+No index or sum in the relay's own code can fail, apart from its count of connections.
 
 ## What's only tested
-Reading and writing the protocol, matching connections to writers, waking when a line is due, delivering lines to encoders, reporting who is live, the timeouts and shutdown. Scripted and generated handoffs run on a simulated network, where the first rule above is checked at every step against what the encoder receives. test/run.stet runs a handoff on the built relay with all its connections in use.
+The proofs begin at a whole line from a client, and end when a message is passed to `conns`, which writes to the sockets. They take the time as given. So these are only tested:
+- Cutting a connection's bytes into lines, matching them to a client, and noticing that it has left.
+- Reading the clock, waking when a line is due, looking at what's due after each event, and writing a line at once while many clients keep the relay busy.
+- How messages are spelled, which error a bad line gets, the clock and the counts in `STATUS`, and that `LIVE` isn't repeated.
+- That a line is filled with as many words as fit, and just how long it stays up.
+- The timeouts, the limits on connections and names, that a client who stops reading holds nobody up, and shutdown.
+
+Scripted and generated handoffs run on a simulated network, where the first rule above is checked at every step against what an encoder receives. In some, writers and encoders come and go, and all that each client hears has to match a plain model (src/model.tests) to the millisecond. test/run.stet runs a handoff on the built relay with all its connections in use.
+
+## What's checked at run time
+The server panics if its clock is out of range, if a connection that it has accepted doesn't fit, or if data comes from one that it doesn't know.
