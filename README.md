@@ -58,7 +58,7 @@ After a takeover, the outgoing writer stays live until all her accepted cues hav
 
 **The clients**
 - Each line that airs is sent once, in order, to every encoder that has greeted the relay and hasn't left, and to nobody else.
-- Any writer's `TAKEOVER` gives her the turn, and no other command moves it. The writer who had it is sent `RELIEVED`, even if they have the same name. Only a connected writer can have the turn.
+- Any writer's `TAKEOVER` gives her the turn, and nothing else moves it until she leaves. The writer who had it is sent `RELIEVED`, even if they have the same name. Only a connected writer can have the turn.
 - The live writer is the author of the next line to air, or if none is waiting, whoever has the turn. `STATUS` names her, and whose turn it is.
 - Whenever the relay looks at what's due, it airs the next line if it may. After that, the last `LIVE` that each writer and operator was sent names the live writer.
 - The relay's messages are passed to their clients' connections once each and in order. A connection with no room for one is dropped, so it never skips a message.
@@ -69,6 +69,7 @@ No index or sum in the relay's own code can fail, apart from its count of connec
 The proofs begin at a whole line from a client, and end when a message is passed to `conns`, which writes to the sockets. They take the time as given. So these are only tested:
 - Cutting a connection's bytes into lines, matching them to a client, and noticing that it has left.
 - Reading the clock, waking when a line is due, looking at what's due after each event, and writing a line at once while many clients keep the relay busy.
+- That a writer's or an operator's greeting is accepted.
 - How messages are spelled, which error a bad line gets, the clock and the counts in `STATUS`, and that `LIVE` isn't repeated.
 - That a line is filled with as many words as fit, and just how long it stays up.
 - The timeouts, the limits on connections and names, that a client who stops reading holds nobody up, and shutdown.

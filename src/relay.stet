@@ -41,6 +41,9 @@ pub type Relay {
     }
   }
 
+  // The turn only moves when a writer takes over or leaves.
+  claim every method except [disconnect, receive, run, take_over] { @desk.turn == old @desk.turn }
+
   // Text is only added by a client's line.
   claim every method except [receive, run, submit] { @desk.accepted == old @desk.accepted }
 
