@@ -55,6 +55,15 @@ fn check_reader_that_stops(port: net.Port) {
   panic("the relay kept a client that doesn't read")
 }
 
+// Dropping a client is logged, and the log has no room for that line.
+fn check_captions_with_full_log(port: net.Port) {
+  var ann = join(port, "WRITER ann"), encoder = join(port, "ENCODER")
+  ann.check_reply("TAKEOVER", "OK")
+  check_reader_that_stops(port)
+  ann.check_reply("CUE 0 Still here.", "OK")
+  check_cues(edit encoder, ["Still here."])
+}
+
 // Uses all 256 connections, the longest line, and a line that's far too long.
 fn check_handoff_when_full(port: net.Port) {
   var ann = join(port, "WRITER ann"), bob = join(port, "WRITER bob")
@@ -92,11 +101,27 @@ fn check_cues(edit encoder: Client, wanted: [Str]) {
   }
 }
 
-fn with_relay<E>(port: net.Port, stop_with: unix.SignalKind, check: fn() fails E) {
+// A full log is a pipe that has no room when the relay starts, and that nobody reads.
+type LogState = open | full
+
+fn start_relay(port: net.Port, log: LogState) -> exec.StartResult {
   program = Env.get("PROGRAM") else panic("PROGRAM isn't set")
-  command = exec.any_program(program, ["--listen", "127.0.0.1:{port}"])
-  :started(relay) = exec.start(command, exec.Start { output: :pipe, error: :inherit })
-    else panic("the relay didn't start")
+  args: List<Text> = ["--listen", "127.0.0.1:{port}"]
+  match log {
+    :open =>
+      exec.start(exec.any_program(program, args), exec.Start { output: :pipe, error: :inherit })
+    :full => {
+      fill_then_run: List<Text> = ["-c", `timeout 0.5 yes >&2; exec "$0" "$@"`, copy Str(program)]
+      exec.start(exec.any_program("sh", fill_then_run + args), exec.Start {
+        output: :pipe,
+        error: :pipe,
+      })
+    }
+  }
+}
+
+fn with_relay<E>(port: net.Port, log: LogState, stop_with: unix.SignalKind, check: fn() fails E) {
+  :started(relay) = start_relay(port, log) else panic("the relay didn't start")
   if Exec.stream(relay, :output)?.next() is none { panic("the relay didn't start") }
 
   check()
@@ -106,10 +131,11 @@ fn with_relay<E>(port: net.Port, stop_with: unix.SignalKind, check: fn() fails E
 
 fn main() {
   port = settings.port("PORT") else panic("PORT isn't set")
-  with_relay(port, stop_with: :term, () => {
+  with_relay(port, log: :open, stop_with: :term, () => {
     check_reader_that_stops(port)
     check_handoff_when_full(port)
   })
 
-  with_relay(port, stop_with: :int, () => { _ = join(port, "ENCODER") })
+  with_relay(port, log: :open, stop_with: :int, () => { _ = join(port, "ENCODER") })
+  with_relay(port, log: :full, stop_with: :term, () => check_captions_with_full_log(port))
 }
