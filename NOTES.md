@@ -28,4 +28,5 @@
 - A first line that's too long gets `line_too_long`, and its connection is closed.
 - After the greeting, blank lines are ignored, a bad line doesn't end the connection, and a client may stay silent for any time. Closing its sending side counts as leaving.
 - There can be 256 connections, and further clients wait. A client is dropped if 1 MiB is waiting for it, or it accepts none of what's waiting for 30 seconds.
+- Log lines are dropped if nobody reads them. A paused terminal delays the captions once, for up to about half a second, and a full pipe only delays the exit, by 5 seconds.
 - Nothing is saved. SIGTERM or Ctrl-C closes the connections without airing what's pending, and logs how many lines that was. After a restart, the clock begins again at 0.

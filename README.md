@@ -72,7 +72,7 @@ The proofs begin at a whole line from a client, and end when a message is passed
 - That a writer's or an operator's greeting is accepted.
 - How messages are spelled, which error a bad line gets, the clock and the counts in `STATUS`, and that `LIVE` isn't repeated.
 - That a line is filled with as many words as fit, and just how long it stays up.
-- The timeouts, the limits on connections and names, that a client who stops reading holds nobody up, and shutdown.
+- The timeouts, the limits on connections and names, that neither a client who stops reading nor a full log holds anyone up, and shutdown.
 
 Scripted and generated handoffs run on a simulated network, where the first rule above is checked at every step against what an encoder receives. In some, writers and encoders come and go, and all that each client hears has to match a plain model (src/model.tests) to the millisecond. test/run.stet runs a handoff on the built relay with all its connections in use.
 

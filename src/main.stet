@@ -7,6 +7,7 @@ must only panic explicitly
 
 import cli
 import net
+import serving
 import sockets
 import ./server
 
@@ -21,6 +22,8 @@ data Options is cli.Cli {
 fn main() {
   Options { listen: address } = cli.read<Options>("relay")
   _ = sockets.until_signal([:term, :int], shutdown_timeout, () => {
+    // Without this, a log that nobody is reading would hold up the captions.
+    _serving = serving.begin()
     listener = net.listen(address.host, address.port)
     port = LocalPort.of_conn(listener) else address.port.number()
     Console.line("listening on {address.line_with_port(port)}")
