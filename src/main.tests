@@ -112,6 +112,16 @@ test "a cue is wrapped, and reaches every encoder at its time" with scenarios {
   })
 }
 
+test "words with em spaces or ideographic spaces between them aren't cut in two" with scenarios {
+  with_running_relay(() => {
+    _ = send("encoder", "ENCODER\n")
+    _ = send("ann", "WRITER ann\nTAKEOVER\n")
+    text = "Good evening, and welcome to tonight's news.".replace(" ", each("\u{2003}", "\u{3000}"))
+    expect send("ann", "CUE 0 {text}\n") == "OK\n"
+    expect talk("encoder", "") == "CUE T T Good evening, and welcome to\nCUE T T tonight's news.\n"
+  })
+}
+
 test "only a writer who has taken over can put text on air" with scenarios {
   with_running_relay(() => {
     _ = send("encoder", "ENCODER\n")
