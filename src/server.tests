@@ -220,6 +220,34 @@ test "whatever the writers do, the words that air are those sent in turn, and no
   for index, (_, start) in aired { expect start >= wanted[index].1 }
 }
 
+// Unicode says which characters are spaces, and these three of them forbid a line break.
+fn spaces_between_words() -> List<Char> {
+  chars = List.filled_by(0x10000, point => Char.of(u32(point))).filter_map(c => c)
+  chars.filter(c => {
+    c.is_space() and not c.is_unsafe_to_print() and c is not '\u{a0}' | '\u{2007}' | '\u{202f}'
+  })
+}
+
+const spaces: List<Char> = spaces_between_words()
+
+type WordSize = Int where 1 <= it <= 32
+type SpacedWords = List<(WordSize, u8)> where 1 <= it.size <= 12
+
+test "whichever spaces come between words that fit on a line, each airs whole" (
+  drawn: SpacedWords,
+) {
+  Network.set_faults(fake_net.no_faults)
+  var text = "", words = List<Text>()
+  for (size, pick) in drawn {
+    word = "é".repeat(size)
+    words.push(word)
+    text.add("{word}{spaces[Int(pick) % spaces.size]}")
+  }
+
+  _ = broadcast(20s, [writer("ann", [send(100, "TAKEOVER\nCUE 0 {text}\n")])])
+  expect aired_text().join(" ") == words.join(" ")
+}
+
 // Work takes no time in a simulation, so this makes each look at the clock take some.
 type BusyClock { work_time: Duration }
 
