@@ -19,7 +19,7 @@
 ## Other rules
 - A line stays up for 60 ms for each character and at least a second, and never leaves before the line above it. A third line waits for room. So at most two lines air each second, and writers should send phrases and not single words.
 - Cues are never sorted by time or joined together. One that's out of order airs after those that arrived before it.
-- A character is a Unicode code point. Runs of ASCII white space become one space. A word of over 32 characters starts a new line, and is cut every 32 with no hyphen.
+- A character is a Unicode code point. Runs of ASCII white space, and of other spaces such as em and ideographic ones, become one plain space. A no-break space is part of its word. A word of over 32 characters starts a new line, and is cut every 32 with no hyphen.
 - Text is also unprintable if it has a line or paragraph separator, or a private-use character from U+10FE80 to U+10FEFF. Joiners and no-break spaces are allowed.
 - A takeover needs nobody's consent and is never refused, so a writer whose connection has hung can always be replaced.
 - A name is one printable word of up to 32 characters, other than `-`. Two connections may use the same one, and are still different writers. A handoff between them sends `RELIEVED`, but no `LIVE`, since the name hasn't changed.

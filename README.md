@@ -53,7 +53,7 @@ After a takeover, the outgoing writer stays live until all her accepted cues hav
 **The text**
 - A line is read as a cue exactly when it's `CUE`, a time and some printable words. No cue or name that's accepted has a control character or a direction mark.
 - A cue is accepted exactly when it's its writer's turn, it isn't too far ahead, and it fits in the backlog. Then she gets `OK`, and all the words that she sent are queued in order, with her name and her time. Nothing else is ever queued.
-- Wrapping gives lines of at most 32 characters. Only a word that's longer than a line is split, and it loses nothing.
+- Wrapping gives lines of at most 32 characters. Only a word that's longer than a line is split, and it loses nothing. Any space ends a word, except a no-break or zero-width one.
 - Accepted lines leave the queue only by airing, once each and in order. So at a handoff no cue is cut in two, and the outgoing writer's text comes first.
 
 **The clients**

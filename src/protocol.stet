@@ -1,4 +1,5 @@
 // The lines that clients send and receive.
+import unicode
 import ./desk { Refusal }
 import ./program_time { Time }
 import ./screen { AiredLine }
@@ -67,12 +68,27 @@ pub fn parse_command(line: [u8]) -> Command fails Problem {
     ["TAKEOVER"] => :take_over
     ["CUE", digits, ..] => {
       time = parse_time(digits) else fail Problem.bad_time
-      caption = words[2..]
+      spaced = with_plain_spaces(words[2..].join(" "))
+      caption = spaced.words().list()
       if caption.is_empty() or not caption.all(word => is_printable(word)) { fail Problem.bad_text }
       :cue(time, caption.join(" "))
     }
     else => fail Problem.bad_command
   }
+}
+
+// Wrapping only breaks at an ASCII space, so that replaces the others at which a line may break.
+fn with_plain_spaces(text: Str) -> Text {
+  claim result.bytes == plainly_spaced(text)
+
+  spaced = Text.from_chars(text.char_list().map(c => if is_other_space(c) { ' ' } else { c }))
+  proof unicode.utf8_round_trips_text(spaced)
+  spaced
+}
+
+// These are Unicode's spaces beyond ASCII, apart from the no-break ones.
+fn is_other_space(c: Char) -> Bool {
+  Int(c) is 0x1680 | 0x2000..=0x2006 | 0x2008..=0x200a | 0x205f | 0x3000
 }
 
 fn parse_time(digits: Str) -> Time? { Time.of(try digits.parse_digits(10)) }
@@ -104,7 +120,19 @@ spec fn is_forbidden(point: Int) -> Bool {
 pub spec fn cue_time_of(line: [u8]) -> Int? { (try line.word_list().get(1)).parse_digits(10) }
 
 pub spec fn caption_of(line: [u8]) -> List<List<u8>> {
-  if line.word_list().size < 2 { [] } else { line.word_list()[2..] }
+  if line.word_list().size < 2 { return [] }
+  plainly_spaced(line.word_list()[2..].join(" ")).word_list()
+}
+
+spec fn plainly_spaced(text: [u8]) -> List<u8> {
+  unicode.utf8_of_chars(utf8_chars(text)
+    .map(point => if parts_words(point) { 0x20 } else { point }))
+}
+
+spec fn parts_words(point: Int) -> Bool {
+  is_space = point is 0xa0 | 0x1680 | 0x2000..=0x200a | 0x202f | 0x205f | 0x3000
+  is_no_break = point is 0xa0 | 0x2007 | 0x202f
+  is_space and not is_no_break
 }
 
 // Returns the message without a line ending.

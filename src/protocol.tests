@@ -31,8 +31,20 @@ test "no control character or direction mark gets into a cue or a name" {
 }
 
 test "other scripts, joiners and no-break spaces are ordinary text" {
-  text = each("שלום עולם", "می\u{200c}خواهم", "👩\u{200d}🚀", "10\u{a0}km", "Quoi\u{202f}?")
+  text = each(
+    "שלום עולם",
+    "می\u{200c}خواهم",
+    "👩\u{200d}🚀",
+    "10\u{a0}km",
+    "Quoi\u{202f}?",
+    "1\u{2007}000",
+  )
   expect parse_command("CUE 1 {text}") == :cue(1, text)
+}
+
+test "a run of any spaces that allow a line break becomes one, and isn't text by itself" {
+  expect parse_command("CUE 1 \u{3000}雨\u{3000} \u{2009}です\u{2003}") == :cue(1, "雨 です")
+  expect parse_command("CUE 1 \u{3000}") fails :bad_text
 }
 
 test "a cue keeps as many words as a line can hold" {
