@@ -52,7 +52,7 @@ After a takeover, the outgoing writer stays live until all her accepted cues hav
 
 **The text**
 - A line is read as a cue exactly when it's `CUE`, a time and some printable words. No cue or name that's accepted has a control character or a direction mark.
-- A cue is accepted exactly when it's its writer's turn, it isn't too far ahead, and it fits in the backlog. Then she gets `OK`, and all the words that she sent are queued in order, with her name and her time. Nothing else is ever queued.
+- A cue is accepted exactly when it's its writer's turn, it isn't too far ahead, and it fits in the backlog. Then she gets `OK`, and all the words that she sent are queued in order, with her name and her time. Otherwise she gets an error. Nothing else is ever queued.
 - Wrapping gives lines of at most 32 characters. Only a word that's longer than a line is split, and it loses nothing. Any space ends a word, except a no-break or zero-width one.
 - Accepted lines leave the queue only by airing, once each and in order. So at a handoff no cue is cut in two, and the outgoing writer's text comes first.
 
@@ -69,8 +69,8 @@ No index or sum in the relay's own code can fail, apart from its count of connec
 The proofs begin at a whole line from a client, and end when a message is passed to `conns`, which writes to the sockets. They take the time as given. So these are only tested:
 - Cutting a connection's bytes into lines, matching them to a client, and noticing that it has left.
 - Reading the clock, waking when a line is due, looking at what's due after each event, and writing a line at once while many clients keep the relay busy.
-- That a writer's or an operator's greeting is accepted.
-- How messages are spelled, which error a bad line gets, the clock and the counts in `STATUS`, and that `LIVE` isn't repeated.
+- That a writer's or an operator's greeting is accepted, and that `TAKEOVER` and a bad line each get a reply.
+- How messages are spelled, which error a bad line or a refused cue gets, the clock and the counts in `STATUS`, and that `LIVE` isn't repeated.
 - That a line is filled with as many words as fit, and just how long it stays up.
 - The timeouts, the limits on connections and names, that neither a client who stops reading nor a full log holds anyone up, and shutdown.
 

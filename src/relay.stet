@@ -86,7 +86,9 @@ spec fn Relay.has_answered_cue(
       and earlier.role_of(id) is some(:writer(name))
       and @desk.pending == earlier.desk.pending + desk.lines_of_cue(name, time, text)
   } else {
-    @sent_since(earlier, id) != [:ok] and @desk.pending == earlier.desk.pending
+    @sent_since(earlier, id) != [:ok]
+      and (earlier.role_of(id) is not some(:writer(_)) or @sent_since(earlier, id) is [:refused(_)])
+      and @desk.pending == earlier.desk.pending
   }
 }
 
@@ -137,7 +139,8 @@ pub fn Relay.receive(edit self, id: ClientId, line: [u8], now: Time) {
       and status.turn == @desk.turn?.name
   }
 
-  // A cue that the desk can take is queued under its sender's name, and no other is.
+  // A cue that the desk can take is queued under its sender's name. No other is, and a writer is
+  // told that hers was refused.
   claim if protocol.is_cue(line) and protocol.parse_command(line) returns :cue(time, text) {
     @has_answered_cue(old self, id, time, text, now)
   }
