@@ -33,7 +33,7 @@ The relay also sends these without being asked:
 | `RELIEVED name` | the outgoing writer | That writer has taken over |
 | `LIVE name` | writers and operators, after the welcome and at each change | This writer is on air. `-` means nobody |
 
-After a takeover, the outgoing writer stays live until all her accepted cues have aired. The incoming writer can start at once, and her cues wait behind them.
+After a takeover, the outgoing writer stays live until all her accepted cues have aired. The incoming writer can start at once, unless the backlog is full, and her cues wait behind them.
 
 | Error | Cause |
 |-|-|
