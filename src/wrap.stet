@@ -27,18 +27,31 @@ fn add_word(edit lines: List<Text>, word: Str) {
   claim every line in lines { 0 < line.size and line.char_count() <= 32 }
   claim words_on(lines) == words_on(old lines) + pieces_of(word)
 
-  var rest = word
+  if word.char_count() <= line_width { return add_piece(edit lines, word) }
+  for piece in cut(word) { add_piece(edit lines, piece) }
+}
+
+// Cuts a word after every 32 characters.
+pub fn cut(word: Str) -> List<Text> {
+  proved require word.size > 0 and not word.bytes.has(' ')
+  claim result.map(piece => piece.bytes) == pieces_of(word)
+  claim every piece in result {
+    piece.size > 0 and piece.char_count() <= 32 and not piece.bytes.has(' ')
+  }
+
+  var pieces = List<Text>(), rest = word
   while rest.char_count() > line_width {
     invariant rest.size > 0 and not rest.bytes.has(' ')
-    invariant words_on(lines) + pieces_of(rest) == words_on(old lines) + pieces_of(word)
+    invariant pieces.map(piece => piece.bytes) + pieces_of(rest) == pieces_of(word)
 
     piece = rest.first_chars(line_width)
     proof fitting_part_is(rest, piece.size)
-    add_piece(edit lines, piece)
+    pieces.push(piece)
     rest = rest[piece.size..]
   }
 
-  add_piece(edit lines, rest)
+  pieces.push(rest)
+  pieces
 }
 
 fn add_piece(edit lines: List<Text>, piece: Str) {

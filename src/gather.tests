@@ -1,0 +1,43 @@
+// Sends each text at the time beside it. Returns the closed lines, and the one that's left open.
+fn lines_after(sent: [(Time, Str)]) -> (List<Text>, Text?) {
+  var closed = List<Text>(), open: OpenLine? = none
+  for (now, text) in sent {
+    gathered = gather(open, text, 0, now)
+    closed.append(gathered.closed.map(line => line.text()))
+    open = gathered.open
+  }
+
+  (closed, open?.line.text())
+}
+
+test "a line that just reaches 32 characters stays open, and the next word closes it" {
+  full = "é".repeat(30) + " ♪"
+  expect lines_after([(0, full)]) == ([], full)
+  expect lines_after([(0, full), (1, "a")]) == ([full], "a")
+  expect lines_after([(0, "é".repeat(30)), (1, "ab")]) == (["é".repeat(30)], "ab")
+}
+
+test "only a word that begins with >> marks a new speaker" {
+  expect lines_after([(0, ">> a > b>> >>c d >>")]) == ([">> a > b>>", ">>c d"], ">>")
+}
+
+test "a word of 32 characters stays open, and all the pieces of a longer one close" {
+  full = "語".repeat(32)
+  expect lines_after([(0, "a {full}")]) == (["a"], full)
+  expect lines_after([(0, "a {full}y")]) == (["a", full, "y"], none)
+  expect lines_after([(0, "{full}y b")]) == ([full, "y"], "b")
+}
+
+test "a word that arrives just as a wait ends finds the line closed" {
+  expect lines_after([(0, "a"), (999, "b"), (1999, "c")]) == (["a b"], "c")
+  expect lines_after([(0, "a"), (999, "b"), (1998, "c"), (2997, "d"), (2999, "e"), (3000, "f")])
+    == (["a b c d e"], "f")
+}
+
+test "a line has the latest of its own words' times, and its waits go by the relay's clock" {
+  first = gather(none, "a", 9000, now: 100)
+  second = gather(first.open, "b >> c", 500, now: 200)
+  expect first.open?.closes_at() == 1100
+  expect second.closed.map(line => line.time()) == [9000]
+  expect second.open?.line.time() == 500
+}
