@@ -1,7 +1,9 @@
 // The caption desk: whose turn it is to write, and the text that's waiting to go on air.
 //
 // A cue's lines join one queue together, and nothing overtakes them. That's what makes a handoff
-// fall between two cues, with the outgoing writer's pending text first.
+// fall between two cues, with the outgoing writer's pending text first. Her open line joins the
+// queue before anything else can.
+import ./gather { Line, OpenLine }
 import ./program_time { Time }
 import ./screen { AiredLine, Screen }
 import ./wrap
@@ -22,6 +24,7 @@ pub type Refusal = not_your_turn | too_far_ahead | backlog_full
 pub type Desk {
   pub readonly turn: Writer? = none,  // This is the one writer whose cues are accepted.
   pub readonly pending: List<PendingLine> = [],
+  pub readonly open_line: OpenLine? = none,  // This has her latest words, and isn't queued yet.
   pub readonly screen: Screen = Screen(),
   pub readonly accepted: ProofOnly<List<Text>> = proof_only([]),  // every line ever queued
 }
@@ -30,9 +33,38 @@ pub type Desk {
 
   claim every line in @pending { line.text.char_count() <= 32 }
   claim every line in @screen.aired { line.text.char_count() <= 32 }
-  claim @pending.size <= 128
+  claim @pending.size + Int(@open_line is not none) <= 128
+
+  // No line stays open past the end of its writer's turn.
+  claim @open_line is none or @turn is not none
+  claim every method { @turn?.id == (old @turn)?.id or @open_line is none }
+
+// Returns the queue as it will be once the open line has closed.
+pub spec fn Desk.waiting(self) -> List<PendingLine> {
+  if @turn is some(writer) and @open_line is some(open) {
+    @pending + [pending_line(writer.name, open.line)]
+  } else {
+    @pending
+  }
+}
+
+// Returns every line that has been queued, and then the open one.
+pub spec fn Desk.written(self) -> List<Text> {
+  if @open_line is some(open) { @accepted + [open.line.text()] } else { @accepted }
+}
+
+fn pending_line(writer_name: Str, line: Line) -> PendingLine {
+  PendingLine { writer_name, cue_time: line.time(), text: line.text() }
+}
 
 pub fn Desk.new() -> Desk { Desk {} }
+
+// An open line counts as waiting, so that there's always room to close it.
+pub fn Desk.waiting_count(self) -> Int {
+  claim result == @waiting().size
+
+  @pending.size + Int(@open_line is not none)
+}
 
 // Returns the name of the writer who's on air. After a takeover, that's still the outgoing writer
 // until the last of her pending text has aired.
@@ -46,48 +78,112 @@ pub fn Desk.is_turn_of(self, writer_id: Int) -> Bool { @turn?.id == writer_id }
 
 // Gives `writer` the turn, and returns whoever had it.
 pub fn Desk.take_over(edit self, take writer: Writer) -> Writer? {
-  claim identical(self, Desk { ..old self, turn: old writer })
+  claim if (old self).is_turn_of(old writer.id) {
+    identical(self, Desk { ..old self, turn: old writer })
+  } else {
+    @has_closed_line_of(old self) and @turn == old writer
+  }
+
   claim result == old @turn
 
+  if not @is_turn_of(writer.id) { @close_line() }
   replace(edit @turn, writer)
 }
 
 // Ends the writer's turn, if it's hers. Her pending text still airs.
 pub fn Desk.leave(edit self, writer_id: Int) {
-  claim identical(self, Desk { ..old self, turn: @turn })
-  claim @turn == if (old @turn)?.id == writer_id { none } else { old @turn }
+  claim if (old @turn)?.id == writer_id {
+    @has_closed_line_of(old self) and @turn is none
+  } else {
+    identical(self, old self)
+  }
 
-  if @is_turn_of(writer_id) { @turn = none }
+  if not @is_turn_of(writer_id) { return }
+  @close_line()
+  @turn = none
+}
+
+// This is true if any line that was open has joined the queue, and no other text has changed.
+pub spec fn Desk.has_closed_line_of(self, earlier: Desk) -> Bool {
+  @open_line is none
+    and @pending == earlier.waiting()
+    and @accepted == earlier.written()
+    and identical(@screen, earlier.screen)
+}
+
+fn Desk.close_line(edit self) {
+  claim @has_closed_line_of(old self) and @turn == old @turn
+
+  if @turn is some(writer) and @open_line.take() is some(open) {
+    line = pending_line(writer.name, open.line)
+    @accepted = proof_only(@accepted + [line.text])
+    @pending.push(line)
+  }
+}
+
+pub spec fn Desk.is_line_due(self, now: Time) -> Bool {
+  @open_line is some(open) and (now >= open.edited_at + 1000 or now >= open.opened_at + 3000)
+}
+
+pub fn Desk.close_line_if_due(edit self, now: Time) {
+  claim if (old self).is_line_due(now) {
+    @has_closed_line_of(old self) and @turn == old @turn
+  } else {
+    identical(self, old self)
+  }
+
+  if @open_line is some(open) and open.closes_at() <= now { @close_line() }
 }
 
 pub spec fn Desk.accepts(self, writer_id: Int, cue_time: Time, text: Str, now: Time) -> Bool {
   @turn?.id == writer_id
     and cue_time <= now + 30_000
-    and @pending.size + wrap.wrap(text).size <= 128
+    and @waiting().size + wrap.wrap(text).size <= 128
 }
 
 pub spec fn lines_of_cue(writer_name: Text, cue_time: Time, text: Str) -> List<PendingLine> {
   wrap.wrap(text).map(line => PendingLine { writer_name, cue_time, text: line })
 }
 
-// Queues all of a cue's lines, or none of them.
+// Queues any open line and then all of a cue's lines, or changes nothing.
 pub fn Desk.submit(edit self, writer: Writer, cue_time: Time, text: Str, now: Time) fails Refusal {
   claim succeeds == (old self).accepts(writer.id, cue_time, text, now)
   claim if fails { identical(self, old self) }
   claim if succeeds {
-    @accepted == old @accepted + wrap.wrap(text)
-      and @pending == old @pending + lines_of_cue(writer.name, cue_time, text)
+    @accepted == (old self).written() + wrap.wrap(text)
+      and @pending == (old self).waiting() + lines_of_cue(writer.name, cue_time, text)
+      and @open_line is none
   }
 
   claim @turn == old @turn and identical(@screen, old @screen)
 
-  if not @is_turn_of(writer.id) { fail Refusal.not_your_turn }
-  if cue_time > now + max_lead_ms { fail Refusal.too_far_ahead }
+  @check_turn_and_time(writer.id, cue_time, now)
   lines = wrap.wrap(text)
-  if @pending.size + lines.size > max_pending_lines { fail Refusal.backlog_full }
+  if @waiting_count() + lines.size > max_pending_lines { fail Refusal.backlog_full }
 
+  @close_line()
   @accepted = proof_only(@accepted + lines)
   @pending.append(lines.map(line => PendingLine { writer_name: writer.name, cue_time, text: line }))
+}
+
+// Adds all of the words to the open line and those that follow it, or changes nothing.
+pub fn Desk.add_words(edit self, writer: Writer, time: Time, text: Str, now: Time) fails Refusal {
+  claim if fails { identical(self, old self) }
+  claim @turn == old @turn and identical(@screen, old @screen)
+
+  @check_turn_and_time(writer.id, time, now)
+  gathered = gather.gather(@open_line, text, time, now)
+  if @pending.size + gathered.line_count() > max_pending_lines { fail Refusal.backlog_full }
+
+  lines = gathered.closed.map(line => pending_line(writer.name, line))
+  @accepted = proof_only(@accepted + lines.map(line => line.text))
+  @pending.append(lines)
+  @open_line = gathered.open
+}
+
+fn Desk.check_turn_and_time(self, writer_id: Int, time: Time, now: Time) fails Refusal {
+  if not @is_turn_of(writer_id) { fail Refusal.not_your_turn }
+  if time > now + max_lead_ms { fail Refusal.too_far_ahead }
 }
 
 // Returns when the next line may air, or none if no line is waiting.
@@ -107,6 +203,7 @@ pub fn Desk.air(edit self, now: Time) -> AiredLine? {
       and @screen.aired == old @screen.aired + [line]
       and @pending == (old @pending)[1..]
       and @turn == old @turn
+      and @open_line == old @open_line
   } else {
     identical(self, old self)
   }

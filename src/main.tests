@@ -127,8 +127,8 @@ test "only a writer who has taken over can put text on air" with scenarios {
     _ = send("encoder", "ENCODER\n")
     _ = send("op", "OPERATOR\n")
     _ = send("ann", "WRITER ann\n")
-    expect send("ann", "CUE 0 Hello\n") == "ERROR not_your_turn\n"
-    expect send(each("op", "encoder"), each("TAKEOVER\n", "CUE 0 Hello\n"))
+    expect send("ann", each("CUE 0 Hello\n", "WORDS 0 Hello\n")) == "ERROR not_your_turn\n"
+    expect send(each("op", "encoder"), each("TAKEOVER\n", "CUE 0 Hello\n", "WORDS 0 Hello\n"))
       == "ERROR not_a_writer\n"
     expect send("encoder", "") == ""
   })
@@ -209,5 +209,14 @@ test "a shutdown closes the connections, and logs what never aired" with scenari
     expect since.was_logged("lines that never aired: 1")
     reply = write_bytes("encoder", "", 1s)
     expect reply.bytes().is_empty() and reply.is_closed()
+  })
+}
+
+test "a shutdown counts an open line among those that never aired" with scenarios {
+  with_relay(() => {
+    _ = send("ann", "WRITER ann\nTAKEOVER\nCUE 20000 Not yet.\nWORDS 0 Nor this\n")
+    since = checkpoint()
+    send_sigterm()
+    expect since.was_logged("lines that never aired: 2")
   })
 }

@@ -13,7 +13,7 @@ const nobody = "-"
 // A client says which of these it is in its first line.
 pub type Role = writer(name: Text) | encoder | operator
 
-pub type Command = status | take_over | cue(time: Time, text: Text)
+pub type Command = status | take_over | cue(time: Time, text: Text) | words(time: Time, text: Text)
 
 pub type Problem = bad_greeting | bad_command | bad_time | bad_text | line_too_long | not_a_writer
 
@@ -53,12 +53,13 @@ fn is_printable(word: Str) -> Bool {
 }
 
 pub fn parse_command(line: [u8]) -> Command fails Problem {
-  claim (succeeds and result is :cue(_, _)) == is_cue(line)
+  claim (succeeds and result is :cue(_, _)) == is_captioned(line, "CUE")
+  claim (succeeds and result is :words(_, _)) == is_captioned(line, "WORDS")
   claim (succeeds and result is :take_over) == is_just(line, "TAKEOVER")
   claim (succeeds and result is :status) == is_just(line, "STATUS")
 
-  // A cue has the time that its writer gave it, and all of her words.
-  claim if succeeds and result is :cue(time, text) {
+  // Text has the time that its writer gave it, and all of her words.
+  claim if succeeds and result is :cue(time, text) | :words(time, text) {
     time == cue_time_of(line) and text.word_list() == caption_of(line)
   }
 
@@ -66,15 +67,17 @@ pub fn parse_command(line: [u8]) -> Command fails Problem {
   match words {
     ["STATUS"] => :status
     ["TAKEOVER"] => :take_over
-    ["CUE", digits, ..] => {
-      time = parse_time(digits) else fail Problem.bad_time
-      spaced = with_plain_spaces(words[2..].join(" "))
-      caption = spaced.words().list()
-      if caption.is_empty() or not caption.all(word => is_printable(word)) { fail Problem.bad_text }
-      :cue(time, caption.join(" "))
-    }
+    ["CUE", digits, ..] => :cue(parse_time(digits), parse_caption(words[2..]))
+    ["WORDS", digits, ..] => :words(parse_time(digits), parse_caption(words[2..]))
     else => fail Problem.bad_command
   }
+}
+
+fn parse_caption(words: [Str]) -> Text fails Problem {
+  spaced = with_plain_spaces(words.join(" "))
+  caption = spaced.words().list()
+  if caption.is_empty() or not caption.all(word => is_printable(word)) { fail Problem.bad_text }
+  caption.join(" ")
 }
 
 // Wrapping only breaks at an ASCII space, so that replaces the others at which a line may break.
@@ -91,14 +94,17 @@ fn is_other_space(c: Char) -> Bool {
   Int(c) is 0x1680 | 0x2000..=0x2006 | 0x2008..=0x200a | 0x205f | 0x3000
 }
 
-fn parse_time(digits: Str) -> Time? { Time.of(try digits.parse_digits(10)) }
+fn parse_time(digits: Str) -> Time fails Problem {
+  number = digits.parse_digits(10) else fail Problem.bad_time
+  Time.of(number) else fail Problem.bad_time
+}
 
 pub spec fn is_just(line: [u8], word: [u8]) -> Bool { is_utf8(line) and line.word_list() == [word] }
 
-// A cue is `CUE`, a time and some printable words.
-pub spec fn is_cue(line: [u8]) -> Bool {
+// This is true if the line is `verb`, a time and some printable words.
+pub spec fn is_captioned(line: [u8], verb: [u8]) -> Bool {
   is_utf8(line)
-    and line.word_list().first() == "CUE"
+    and line.word_list().first() == verb
     and cue_time_of(line) is some(time)
     and time < 1 << 53
     and caption_of(line).size > 0

@@ -51,3 +51,10 @@ test "a cue keeps as many words as a line can hold" {
   text = List.filled_by(508, n => "{n % 10}").join(" ")
   expect parse_command("CUE 10 {text}") == :cue(10, text)
 }
+
+test "WORDS is read as CUE is" {
+  expect parse_command(" WORDS  0150 Good \t\u{2003}evening.") == :words(150, "Good evening.")
+  expect parse_command(each("WORDS", "words 1 a")) fails :bad_command
+  expect parse_command(each("WORDS soon", "WORDS 9007199254740992 a")) fails :bad_time
+  expect parse_command(each("WORDS 1", "WORDS 1 \u{3000}", "WORDS 1 a\u{202e}")) fails :bad_text
+}

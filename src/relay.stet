@@ -101,7 +101,7 @@ pub fn Relay.take_outputs(edit self) -> List<Output> {
   @outbox.take_waiting()
 }
 
-pub fn Relay.pending_lines(self) -> Int { @desk.pending.size }
+pub fn Relay.pending_lines(self) -> Int { @desk.waiting_count() }
 
 // Returns the new client's id, which no other has had.
 pub fn Relay.connect(edit self, now: Time) -> ClientId {
@@ -141,12 +141,13 @@ pub fn Relay.receive(edit self, id: ClientId, line: [u8], now: Time) {
 
   // A cue that the desk can take is queued under its sender's name. No other is, and a writer is
   // told that hers was refused.
-  claim if protocol.is_cue(line) and protocol.parse_command(line) returns :cue(time, text) {
+  claim if protocol.is_captioned(line, "CUE")
+      and protocol.parse_command(line) returns :cue(time, text) {
     @has_answered_cue(old self, id, time, text, now)
   }
 
   // If a writer is told that her cue was accepted, then every word that she sent will air.
-  claim if protocol.is_cue(line) and @sent_since(old self, id) == [:ok] {
+  claim if protocol.is_captioned(line, "CUE") and @sent_since(old self, id) == [:ok] {
     wrap.words_on(@desk.accepted)
       == wrap.words_on(old @desk.accepted)
         + protocol.caption_of(line).flat_map(word => wrap.pieces_of(word))
@@ -200,6 +201,7 @@ pub fn Relay.next_deadline(self, now: Time) -> Int? {
 
   var deadlines = @clients.filter_map((_, client) => client.greeting_deadline())
   if @desk.next_air_time(now) is some(time) { deadlines.push(time) }
+  if @desk.open_line is some(open) { deadlines.push(open.closes_at()) }
   deadlines.min()
 }
 
@@ -210,6 +212,7 @@ pub fn Relay.advance(edit self, now: Time) -> Bool {
   claim @desk.screen.aired.size == (old @desk).screen.aired.size + Int(result)
   claim @announced_live == @desk.live_name()
 
+  @desk.close_line_if_due(now)
   has_aired = @air(now)
   @announce_live()
   @reject_silent_clients(now)
@@ -277,7 +280,8 @@ fn Relay.run(edit self, id: ClientId, role: Role, command: Command, now: Time) {
     (:status, _) => @outbox.send(id, :status(@status(now)))
     (:take_over, :writer(name)) => @take_over(Writer { id, name })
     (:cue(time, text), :writer(name)) => @submit(Writer { id, name }, time, text, now)
-    (:take_over | :cue(_, _), :encoder | :operator) => @reject(id, :not_a_writer)
+    (:words(time, text), :writer(name)) => @add_words(Writer { id, name }, time, text, now)
+    (:take_over | :cue(_, _) | :words(_, _), :encoder | :operator) => @reject(id, :not_a_writer)
   }
 }
 
@@ -303,6 +307,14 @@ fn Relay.take_over(edit self, writer: Writer) {
 
 fn Relay.submit(edit self, writer: Writer, time: Time, text: Str, now: Time) {
   @desk.submit(writer, time, text, now) catch refusal {
+    return @outbox.send(writer.id, :refused(refusal))
+  }
+
+  @outbox.send(writer.id, :ok)
+}
+
+fn Relay.add_words(edit self, writer: Writer, time: Time, text: Str, now: Time) {
+  @desk.add_words(writer, time, text, now) catch refusal {
     return @outbox.send(writer.id, :refused(refusal))
   }
 

@@ -549,3 +549,98 @@ test "a client that's silent doesn't delay a line, and is turned away at exactly
   expect run.heard.get("silent") == ["10100 ERROR bad_greeting"]
   expect Encoder.all().map(line => line.at) == [2000, 15_000]
 }
+
+// Sends a line when the relay's clock reads `at`.
+fn says(peer: Str, at: Int, line: Str) -> Client {
+  Client { name: peer, steps: [send(at, "{line}\n")] }
+}
+
+// Returns ann's script for sending each word by itself, from 1000 on.
+fn word_by_word(text: Str, gap_ms: Int) -> List<Client> {
+  words = text.words().list()
+  List.filled_by(words.size, n => says("ann", 1000 + n * gap_ms, "WORDS 0 {words[n]}"))
+}
+
+// Runs a script after an encoder, ann and bob have connected, and ann has taken over.
+fn in_studio(script: [Client]) -> Transcripts {
+  cast: List<Client> = [
+    client("screen", "ENCODER", []),
+    writer("ann", [send(100, "TAKEOVER\n")]),
+    writer("bob", []),
+  ]
+
+  transcripts(5m, cast + script)
+}
+
+// Returns the replies to a peer's commands in the script, without their times.
+fn Transcripts.replies(self, peer: Str) -> List<Text> {
+  (@heard.get(peer) else []).filter_map(entry => {
+    (at, rest) = entry.cut(' ')
+    line = try rest
+    is_notice = line.starts_with("LIVE ") or line.starts_with("RELIEVED ")
+    if is_notice or (try at.to_int()) <= 100 { none } else { Text(line) }
+  })
+}
+
+// Returns what the encoder was sent. Each line has to arrive just as it starts.
+fn aired_cues() -> List<Text> {
+  for line in Encoder.all() { expect line.at == line.start }
+  Encoder.all().map(line => "CUE {line.start} {line.end} {line.text}")
+}
+
+fn oks(count: Int) -> List<Text> { List.filled(count, "OK") }
+
+test "words that are sent one by one air as full lines" {
+  run = in_studio(word_by_word("Good evening, and welcome to the news at ten.", gap_ms: 300))
+  expect run.replies("ann") == oks(9)
+  expect aired_cues()
+    == ["CUE 2800 4720 Good evening, and welcome to the", "CUE 4400 5400 news at ten."]
+}
+
+test "a slow writer's line closes three seconds after it opened" {
+  run = in_studio(word_by_word("It is a very slow day", gap_ms: 800))
+  expect run.replies("ann") == oks(6)
+  expect aired_cues() == ["CUE 4000 5000 It is a very", "CUE 6000 7000 slow day"]
+}
+
+test "a writer at 180 words a minute doesn't fall behind" {
+  text = "and the river has burst its banks in three towns ".repeat(54).trim()
+  _ = in_studio(word_by_word(text, gap_ms: 333))
+  expect aired_text().join(" ") == text
+  expect Encoder.all().last()?.start == 1000 + 539 * 333 + 1000
+}
+
+test "an open line counts in the backlog, and a refused command leaves it open" {
+  run = in_studio(
+    List.filled(127, says("ann", 500, "CUE 20000 x")) + [
+      says("ann", 1000, "WORDS 0 one"),
+      says("ann", 1100, "WORDS 0 two >> three"),
+      says("ann", 1200, "CUE 0 four"),
+      says("ann", 1300, "WORDS 0 five"),
+      says("ann", 1400, "STATUS"),
+      says("bob", 1500, "TAKEOVER"),
+    ]
+  )
+
+  expect run.replies("ann")
+    == oks(128) + [
+      "ERROR backlog_full",
+      "ERROR backlog_full",
+      "OK",
+      "STATUS clock=1400 live=ann turn=ann pending=128 encoders=1",
+    ]
+  expect run.replies("bob") == oks(1)
+  expect aired_text() == List.filled(127, Text("x")) + ["one five"]
+  expect aired_cues().last() == "CUE 83001 84001 one five"
+}
+
+test "her own takeover and refused commands neither close her line nor restart its wait" {
+  _ = in_studio([
+    says("ann", 1000, "WORDS 0 Hello"),
+    says("ann", 1500, each("TAKEOVER", "WORDS 31501 a", "CUE 31501 a", "WORDS 0", "CUE soon a")),
+    says("bob", 1600, each("WORDS 0 a", "CUE 0 a")),
+    Client { name: "bob", steps: [Step { after_ms: 1700, action: :close }] },
+  ])
+
+  expect aired_cues() == ["CUE 2000 3000 Hello"]
+}
