@@ -19,7 +19,7 @@ pub data Writer { id: Int, name: Text }
 
 pub data PendingLine { writer_name: Text, cue_time: Time, text: Text }
 
-pub type Refusal = not_your_turn | too_far_ahead | backlog_full
+pub type Refusal = not_your_turn | too_far_ahead | backlog_full | too_late
 
 pub type Desk {
   pub readonly turn: Writer? = none,  // This is the one writer whose cues are accepted.
@@ -179,6 +179,26 @@ pub fn Desk.add_words(edit self, writer: Writer, time: Time, text: Str, now: Tim
   @accepted = proof_only(@accepted + lines.map(line => line.text))
   @pending.append(lines)
   @open_line = gathered.open
+}
+
+// Takes back the last word of the open line.
+pub fn Desk.undo(edit self, writer_id: Int, now: Time) fails Refusal {
+  claim if fails { identical(self, old self) }
+  claim identical(self, Desk { ..old self, open_line: @open_line })
+
+  if not @is_turn_of(writer_id) { fail Refusal.not_your_turn }
+  open = @open_line else fail Refusal.too_late
+  if open.closes_at() <= now { fail Refusal.too_late }
+  @open_line = open.without_last_word(now)
+}
+
+pub fn Desk.break_line(edit self, writer_id: Int) fails Refusal {
+  claim succeeds == (old self).is_turn_of(writer_id)
+  claim if succeeds { @has_closed_line_of(old self) } else { identical(self, old self) }
+  claim @turn == old @turn
+
+  if not @is_turn_of(writer_id) { fail Refusal.not_your_turn }
+  @close_line()
 }
 
 fn Desk.check_turn_and_time(self, writer_id: Int, time: Time, now: Time) fails Refusal {

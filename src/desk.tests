@@ -71,3 +71,23 @@ test "a cue that doesn't fit in the backlog is refused whole" {
   desk.submit(ann(), 0, "b", now: 0)
   expect drain(edit desk).size == 128
 }
+
+// The server may read a command a moment before it next looks at what's due.
+test "a command finds the line closed once its wait has ended, even if nothing has closed it yet" {
+  var desk = desk_of(ann())
+  desk.add_words(ann(), 0, "a b", now: 0)
+  expect desk.undo(ann().id, now: 1000) fails :too_late
+  desk.add_words(ann(), 0, "c", now: 1000)
+  expect desk.pending.map(line => line.text) == ["a b"]
+  expect desk.open_line?.line.text() == "c"
+}
+
+test "taking back an open line's only word makes room in a full backlog" {
+  var desk = desk_of(ann())
+  for _ in 0..127 { desk.submit(ann(), 0, "a", now: 0) }
+  desk.add_words(ann(), 0, "b", now: 0)
+  expect desk.submit(ann(), 0, "c", now: 0) fails :backlog_full
+  desk.undo(ann().id, now: 0)
+  desk.submit(ann(), 0, "c", now: 0)
+  expect drain(edit desk).size == 128
+}

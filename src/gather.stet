@@ -43,6 +43,20 @@ pub fn OpenLine.closes_at(self) -> Int {
   min(@edited_at + max_pause_ms, @opened_at + max_open_ms)
 }
 
+// Returns none if that was the only word.
+pub fn OpenLine.without_last_word(self, now: Time) -> OpenLine? {
+  claim (result is none) == (@line.words.size == 1)
+  claim if result is some(open) {
+    open.line.words == @line.words[..@line.words.size - 1]
+      and open.opened_at == @opened_at
+      and open.edited_at == now
+  }
+
+  kept = @line.words[..@line.words.size - 1]
+  if kept.is_empty() { return none }
+  OpenLine { line: Line { words: kept }, opened_at: @opened_at, edited_at: now }
+}
+
 pub data Gathered { closed: List<Line>, open: OpenLine? }
 
 pub fn Gathered.line_count(self) -> Int { @closed.size + Int(@open is not none) }

@@ -127,9 +127,9 @@ test "only a writer who has taken over can put text on air" with scenarios {
     _ = send("encoder", "ENCODER\n")
     _ = send("op", "OPERATOR\n")
     _ = send("ann", "WRITER ann\n")
-    expect send("ann", each("CUE 0 Hello\n", "WORDS 0 Hello\n")) == "ERROR not_your_turn\n"
-    expect send(each("op", "encoder"), each("TAKEOVER\n", "CUE 0 Hello\n", "WORDS 0 Hello\n"))
-      == "ERROR not_a_writer\n"
+    command = each("CUE 0 Hello\n", "WORDS 0 Hello\n", "UNDO\n", "BREAK\n")
+    expect send("ann", command) == "ERROR not_your_turn\n"
+    expect send(each("op", "encoder"), each("TAKEOVER\n", command)) == "ERROR not_a_writer\n"
     expect send("encoder", "") == ""
   })
 }

@@ -13,7 +13,13 @@ const nobody = "-"
 // A client says which of these it is in its first line.
 pub type Role = writer(name: Text) | encoder | operator
 
-pub type Command = status | take_over | cue(time: Time, text: Text) | words(time: Time, text: Text)
+pub type Command =
+  | status
+  | take_over
+  | cue(time: Time, text: Text)
+  | words(time: Time, text: Text)
+  | undo
+  | break_line
 
 pub type Problem = bad_greeting | bad_command | bad_time | bad_text | line_too_long | not_a_writer
 
@@ -57,6 +63,8 @@ pub fn parse_command(line: [u8]) -> Command fails Problem {
   claim (succeeds and result is :words(_, _)) == is_captioned(line, "WORDS")
   claim (succeeds and result is :take_over) == is_just(line, "TAKEOVER")
   claim (succeeds and result is :status) == is_just(line, "STATUS")
+  claim (succeeds and result is :undo) == is_just(line, "UNDO")
+  claim (succeeds and result is :break_line) == is_just(line, "BREAK")
 
   // Text has the time that its writer gave it, and all of her words.
   claim if succeeds and result is :cue(time, text) | :words(time, text) {
@@ -67,6 +75,8 @@ pub fn parse_command(line: [u8]) -> Command fails Problem {
   match words {
     ["STATUS"] => :status
     ["TAKEOVER"] => :take_over
+    ["UNDO"] => :undo
+    ["BREAK"] => :break_line
     ["CUE", digits, ..] => :cue(parse_time(digits), parse_caption(words[2..]))
     ["WORDS", digits, ..] => :words(parse_time(digits), parse_caption(words[2..]))
     else => fail Problem.bad_command

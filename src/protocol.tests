@@ -58,3 +58,10 @@ test "WORDS is read as CUE is" {
   expect parse_command(each("WORDS soon", "WORDS 9007199254740992 a")) fails :bad_time
   expect parse_command(each("WORDS 1", "WORDS 1 \u{3000}", "WORDS 1 a\u{202e}")) fails :bad_text
 }
+
+expect parse_command(" UNDO ") == :undo
+expect parse_command("BREAK") == :break_line
+
+test "nothing may follow UNDO or BREAK" {
+  expect parse_command(each("UNDO 2", "BREAK now")) fails :bad_command
+}

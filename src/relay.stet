@@ -281,7 +281,10 @@ fn Relay.run(edit self, id: ClientId, role: Role, command: Command, now: Time) {
     (:take_over, :writer(name)) => @take_over(Writer { id, name })
     (:cue(time, text), :writer(name)) => @submit(Writer { id, name }, time, text, now)
     (:words(time, text), :writer(name)) => @add_words(Writer { id, name }, time, text, now)
-    (:take_over | :cue(_, _) | :words(_, _), :encoder | :operator) => @reject(id, :not_a_writer)
+    (:undo, :writer(_)) => @undo(id, now)
+    (:break_line, :writer(_)) => @break_line(id)
+    (:take_over | :cue(_, _) | :words(_, _) | :undo | :break_line, :encoder | :operator) =>
+      @reject(id, :not_a_writer)
   }
 }
 
@@ -319,4 +322,14 @@ fn Relay.add_words(edit self, writer: Writer, time: Time, text: Str, now: Time) 
   }
 
   @outbox.send(writer.id, :ok)
+}
+
+fn Relay.undo(edit self, id: ClientId, now: Time) {
+  @desk.undo(id, now) catch refusal { return @outbox.send(id, :refused(refusal)) }
+  @outbox.send(id, :ok)
+}
+
+fn Relay.break_line(edit self, id: ClientId) {
+  @desk.break_line(id) catch refusal { return @outbox.send(id, :refused(refusal)) }
+  @outbox.send(id, :ok)
 }

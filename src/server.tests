@@ -638,9 +638,85 @@ test "her own takeover and refused commands neither close her line nor restart i
   _ = in_studio([
     says("ann", 1000, "WORDS 0 Hello"),
     says("ann", 1500, each("TAKEOVER", "WORDS 31501 a", "CUE 31501 a", "WORDS 0", "CUE soon a")),
-    says("bob", 1600, each("WORDS 0 a", "CUE 0 a")),
+    says("bob", 1600, each("WORDS 0 a", "CUE 0 a", "UNDO", "BREAK")),
     Client { name: "bob", steps: [Step { after_ms: 1700, action: :close }] },
   ])
 
   expect aired_cues() == ["CUE 2000 3000 Hello"]
+}
+
+test "a word that's taken back never airs, and its time goes with it" {
+  run = in_studio([
+    says("ann", 1000, "WORDS 0 The cat"),
+    says("ann", 1200, "UNDO"),
+    says("ann", 1400, "WORDS 21000 cattle"),
+    says("ann", 1600, "UNDO"),
+    says("ann", 2500, "WORDS 0 catalog"),
+    says("ann", 3500, "UNDO"),
+  ])
+
+  expect run.replies("ann") == oks(5) + ["ERROR too_late"]
+  expect aired_cues() == ["CUE 3500 4500 The catalog"]
+}
+
+test "a new speaker or a cue closes the line, and UNDO can't reach back into it" {
+  run = in_studio([
+    says("ann", 1000, "WORDS 0 Over to you. >> Thanks"),
+    says("ann", 1100, "UNDO"),
+    says("ann", 1200, "UNDO"),
+    says("ann", 1300, "UNDO"),
+    says("ann", 1400, "WORDS 0 Hello"),
+    says("ann", 1500, "CUE 0 [applause]"),
+    says("ann", 1600, "BREAK"),
+  ])
+
+  expect run.replies("ann") == oks(3) + ["ERROR too_late"] + oks(3)
+  expect aired_cues()
+    == ["CUE 1000 2000 Over to you.", "CUE 1500 2500 Hello", "CUE 2000 3000 [applause]"]
+}
+
+test "a handoff or a disconnection closes the line, and then nobody can take its words back" {
+  run = in_studio([
+    says("ann", 1000, "WORDS 4000 and the"),
+    says("ann", 1100, "WORDS 0 winner"),
+    says("bob", 1200, "TAKEOVER"),
+    says("ann", 1250, "UNDO"),
+    says("bob", 1250, "UNDO"),
+    says("bob", 1300, "WORDS 0 is Wales."),
+    says("ann", 1400, "STATUS"),
+    Client { name: "bob", steps: [Step { after_ms: 1500, action: :close }] },
+  ])
+
+  expect run.replies("ann")
+    == oks(2) + ["ERROR not_your_turn", "STATUS clock=1400 live=ann turn=bob pending=2 encoders=1"]
+  expect run.replies("bob") == ["OK", "ERROR too_late", "OK"]
+  expect aired_cues() == ["CUE 4000 5000 and the winner", "CUE 4001 5001 is Wales."]
+}
+
+test "no part of a word that's longer than a line can be taken back" {
+  run = in_studio([
+    says("ann", 1000, "WORDS 0 See " + "x".repeat(40)),
+    says("ann", 1100, "UNDO"),
+    says("ann", 1200, "WORDS 0 now"),
+    says("ann", 1300, "BREAK"),
+  ])
+
+  expect run.replies("ann") == ["OK", "ERROR too_late", "OK", "OK"]
+  expect aired_cues() == [
+    "CUE 1000 2000 See",
+    "CUE 1001 2921 " + "x".repeat(32),
+    "CUE 2000 3000 " + "x".repeat(8),
+    "CUE 2921 3921 now",
+  ]
+}
+
+test "BREAK airs a line at once, and corrections can't hold one open for over three seconds" {
+  _ = in_studio([
+    says("ann", 1000, "WORDS 0 Now\nBREAK\nWORDS 0 a b c d e"),
+    says("ann", 1900, "UNDO"),
+    says("ann", 2800, "UNDO"),
+    says("ann", 3700, "UNDO"),
+  ])
+
+  expect aired_cues() == ["CUE 1000 2000 Now", "CUE 4000 5000 a b"]
 }
