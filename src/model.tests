@@ -3,6 +3,7 @@
 
 data Member { peer: Text, role: Text, name: Text }
 data Waiting { writer_name: Text, time: Int, text: Text }
+data Typed { text: Text, time: Int }
 data Span { start: Int, end: Int }
 
 pub type Model {
@@ -11,6 +12,9 @@ pub type Model {
   members: List<Member> = [],
   turn: Member? = none,
   waiting: List<Waiting> = [],
+  open: List<Typed> = [],  // This is empty if no line is open.
+  opened_at: Int = 0,
+  touched_at: Int = 0,
   aired: List<Span> = [],
   live: Text = "-",
 }
@@ -26,7 +30,11 @@ pub fn Model.join(edit self, peer: Str, greeting: Str) {
 
 pub fn Model.leave(edit self, peer: Str) {
   @members.retain(member => member.peer != peer)
-  if @turn?.peer == peer { @turn = none }
+  if @turn?.peer == peer {
+    @close()
+    @turn = none
+  }
+
   @settle()
 }
 
@@ -35,6 +43,7 @@ pub fn Model.take_over(edit self, peer: Str) {
   if member.role != "WRITER" { return @tell(peer, "ERROR not_a_writer") }
   if @turn is some(outgoing) and outgoing.peer != peer {
     @tell(outgoing.peer, "RELIEVED {member.name}")
+    @close()
   }
 
   @turn = member
@@ -44,27 +53,80 @@ pub fn Model.take_over(edit self, peer: Str) {
 
 // Each of the words has to fit on a line.
 pub fn Model.cue(edit self, peer: Str, time: Int, words: [Text]) {
-  member = @member(peer)
   lines = fill_lines(words)
-  if member.role != "WRITER" { return @tell(peer, "ERROR not_a_writer") }
-  if @turn?.peer != peer { return @tell(peer, "ERROR not_your_turn") }
-  if time - @now > 30_000 { return @tell(peer, "ERROR too_far_ahead") }
-  if @waiting.size + lines.size > 128 { return @tell(peer, "ERROR backlog_full") }
+  if @refusal(peer, time) is some(reason) { return @tell(peer, "ERROR {reason}") }
+  if @backlog() + lines.size > 128 { return @tell(peer, "ERROR backlog_full") }
 
-  for text in lines {
-    @waiting.push(Waiting { writer_name: member.name, time, text })
-  }
-
+  @close()
+  for text in lines { @queue(text, time) }
   @tell(peer, "OK")
   @settle()
 }
+
+pub fn Model.words(edit self, peer: Str, time: Int, words: [Text]) {
+  if @refusal(peer, time) is some(reason) { return @tell(peer, "ERROR {reason}") }
+  var trial = copy self
+  for word in words { trial.add(word, time) }
+  if trial.backlog() > 128 { return @tell(peer, "ERROR backlog_full") }
+
+  self = trial
+  @touched_at = @now
+  @tell(peer, "OK")
+  @settle()
+}
+
+fn Model.add(edit self, word: Str, time: Int) {
+  if word.char_count() > 32 {
+    @close()
+    for piece in word.char_list().chunks(32) { @queue(Text.from_chars(piece), time) }
+    return
+  }
+
+  if word.starts_with(">>") or "{@open_text()} {word}".char_count() > 32 { @close() }
+  if @open.is_empty() { @opened_at = @now }
+  @open.push(Typed { text: word, time })
+}
+
+pub fn Model.undo(edit self, peer: Str) {
+  if @refusal(peer) is some(reason) { return @tell(peer, "ERROR {reason}") }
+  if @open.pop() is none { return @tell(peer, "ERROR too_late") }
+  @touched_at = @now
+  @tell(peer, "OK")
+}
+
+pub fn Model.break_line(edit self, peer: Str) {
+  if @refusal(peer) is some(reason) { return @tell(peer, "ERROR {reason}") }
+  @close()
+  @tell(peer, "OK")
+  @settle()
+}
+
+fn Model.refusal(self, peer: Str, time: Int = 0) -> Text? {
+  if @member(peer).role != "WRITER" { return "not_a_writer" }
+  if @turn?.peer != peer { return "not_your_turn" }
+  if time - @now > 30_000 { "too_far_ahead" } else { none }
+}
+
+fn Model.open_text(self) -> Text { @open.map(word => word.text).join(" ") }
+
+fn Model.close(edit self) {
+  if @open.map(word => word.time).max() is some(time) { @queue(@open_text(), time) }
+  @open.clear()
+}
+
+fn Model.queue(edit self, text: Str, time: Int) {
+  writer = @turn else panic("only the writer whose turn it is has text to queue")
+  @waiting.push(Waiting { writer_name: writer.name, time, text })
+}
+
+fn Model.backlog(self) -> Int { @waiting.size + min(@open.size, 1) }
 
 pub fn Model.status(edit self, peer: Str) {
   turn = @turn?.name else "-"
   encoders = @members.count(member => member.role == "ENCODER")
   @tell(
     peer,
-    "STATUS clock={@now} live={@live} turn={turn} pending={@waiting.size} encoders={encoders}",
+    "STATUS clock={@now} live={@live} turn={turn} pending={@backlog()} encoders={encoders}",
   )
 }
 
@@ -72,12 +134,13 @@ pub fn Model.status(edit self, peer: Str) {
 pub fn Model.wait(edit self, ms: Int) {
   for _ in 0..ms {
     @now += 1
+    if @now - @touched_at == 1000 or @now - @opened_at == 3000 { @close() }
     if not @waiting.is_empty() { @settle() }
   }
 }
 
 pub fn Model.wait_until_all_aired(edit self) {
-  while not @waiting.is_empty() { @wait(1) }
+  while @backlog() > 0 { @wait(1) }
 }
 
 pub fn Model.has_just_aired(self) -> Bool { @aired.last()?.start == @now }

@@ -309,10 +309,28 @@ type Lead = near(Offset) | longest | too_long
 // Four or five floods fill the backlog.
 type Length = phrase(WordCount) | flood
 
+// With a few short words, a long one makes a line of about 32 characters. Some don't fit on one.
+type LongSize = Int where 24 <= it <= 34
+type Token = short | long(LongSize) | new_speaker | two_lines_long
+type Stroke = short_word(Lead) | word(Lead, Token) | words(Lead, Token, Token) | undo | break_line
+
+// These keep a line open, or land on either side of the end of a wait.
+table Gap     | ms: Int {
+  tiny        | 1
+  brisk       | 250
+  slow        | 750
+  last_moment | 999
+  full_pause  | 1000
+}
+
+type Strokes = List<(Gap, Stroke)> where it.size <= 10
+
 type Deed =
   | take_over(Seat)
   | cue(Seat, Lead, Length)
   | cue_in_turn(Lead, Length)
+  | stroke(Seat, Stroke)
+  | strokes_in_turn(Strokes)
   | status(Seat)
   | come_or_go(Seat, Exit)
 
@@ -360,15 +378,19 @@ fn Rehearsal.leave(edit self, peer: Str, exit: Exit) {
   @model.leave(peer)
 }
 
-fn Rehearsal.cue(edit self, seat: Seat, lead: Lead, length: Length) {
-  peer = @peer_at(seat)
+fn Rehearsal.time_for(self, lead: Lead) -> Int {
   offset = match lead {
     :near(ms) => ms
     :longest => 30_000
     :too_long => 30_001
   }
 
-  time = max(@model.now + offset, 0)
+  max(@model.now + offset, 0)
+}
+
+fn Rehearsal.cue(edit self, seat: Seat, lead: Lead, length: Length) {
+  peer = @peer_at(seat)
+  time = @time_for(lead)
   count = match length {
     :phrase(words) => words
     :flood => 75
@@ -377,6 +399,39 @@ fn Rehearsal.cue(edit self, seat: Seat, lead: Lead, length: Length) {
   words = List.filled_by(count, n => "cué{@scripts.size}word{n}")
   @say(peer, "CUE {time} {words.join(" ")}")
   @model.cue(peer, time, words)
+}
+
+fn Rehearsal.words(edit self, peer: Str, lead: Lead, tokens: [Token]) {
+  time = @time_for(lead)
+  words = List.filled_by(tokens.size, n => {
+    stem = "{@scripts.size}{n}"
+    match tokens[n] {
+      :short => stem
+      :long(size) => stem + "é".repeat(size - stem.size)
+      :new_speaker => ">>{stem}"
+      :two_lines_long => stem.pad_end(64, 'x')
+    }
+  })
+
+  @say(peer, "WORDS {time} {words.join(" ")}")
+  @model.words(peer, time, words)
+}
+
+fn Rehearsal.stroke(edit self, seat: Seat, stroke: Stroke) {
+  peer = @peer_at(seat)
+  match stroke {
+    :short_word(lead) => @words(peer, lead, [:short])
+    :word(lead, token) => @words(peer, lead, [token])
+    :words(lead, first, second) => @words(peer, lead, [first, second])
+    :undo => {
+      @say(peer, "UNDO")
+      @model.undo(peer)
+    }
+    :break_line => {
+      @say(peer, "BREAK")
+      @model.break_line(peer)
+    }
+  }
 }
 
 fn Rehearsal.perform(edit self, deed: Deed) {
@@ -389,6 +444,13 @@ fn Rehearsal.perform(edit self, deed: Deed) {
     }
     :cue(seat, lead, length) => @cue(seat, lead, length)
     :cue_in_turn(lead, length) => @cue(@last_writer, lead, length)
+    :stroke(seat, stroke) => @stroke(seat, stroke)
+    :strokes_in_turn(strokes) => {
+      for (gap, stroke) in strokes {
+        @model.wait(gap.ms)
+        @stroke(@last_writer, stroke)
+      }
+    }
     :status(seat) => {
       peer = @peer_at(seat)
       @say(peer, "STATUS")
@@ -412,7 +474,7 @@ fn check_against_model(deeds: [(Pause, Deed)]) -> Map<Text, List<Text>> {
   }
 
   rehearsal.model.wait_until_all_aired()
-  heard = transcripts(10m, rehearsal.scripts).heard
+  heard = transcripts(20m, rehearsal.scripts).heard
   for peer, lines in rehearsal.model.heard { expect (peer, heard.get(peer)) == (peer, some(lines)) }
   heard
 }
@@ -435,6 +497,31 @@ test "a full backlog airs through a handoff and a change of encoders, as the mod
   )
 
   expect heard.any((_, lines) => lines.any(line => line.ends_with("ERROR backlog_full")))
+}
+
+// A word is sent with this offset, and none stands for `UNDO`.
+type Corrections = List<(Gap, Offset?)> where it.size <= 30
+
+// The other programs seldom keep one line open for long.
+test "a line that's corrected until a wait ends closes as the model says" (typed: Corrections) {
+  opening: List<(Pause, Deed)> = List.filled(3, (749, Deed.stroke(:ann, :short_word(:near(0)))))
+  _ = check_against_model(
+    opening + typed.map(((gap, offset)) => {
+      stroke: Stroke = if offset is some(ms) { :short_word(:near(ms)) } else { :undo }
+      (Pause(gap.ms - 1), Deed.stroke(:ann, stroke))
+    })
+  )
+}
+
+test "words are accepted and refused at the edge of a full backlog, as the model says" (
+  strokes: Strokes,
+) {
+  cues: List<(Pause, Deed)> = List.filled(125, (0, Deed.cue_in_turn(:longest, :phrase(1))))
+  heard = check_against_model(
+    cues + [(0, :status(:operator)), (0, :strokes_in_turn(strokes)), (0, :status(:bob))]
+  )
+
+  expect heard.any((_, lines) => lines.any(line => line.contains(" pending=125 ")))
 }
 
 // Returns when the relay first read or wrote this text. A busy relay delays the simulated peers
