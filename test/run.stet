@@ -87,6 +87,24 @@ fn check_handoff_when_full(port: net.Port) {
   _ = extra.receive_after("WELCOME ")
 }
 
+// Lets a corrected line close by the real clock, and then fills the backlog with the longest lines.
+fn check_words(port: net.Port) {
+  var ann = join(port, "WRITER ann"), encoder = join(port, "ENCODER")
+  ann.check_reply("TAKEOVER", "OK")
+
+  // These go in one write, so that a slow machine can't close the line between them.
+  ann.send("WORDS 0 Good evening, whales\nUNDO\nWORDS 0 Wales.")
+  for _ in 0..3 { ann.check_reply("", "OK") }
+  check_cues(edit encoder, ["Good evening, Wales."])
+  ann.check_reply("UNDO", "ERROR too_late")
+
+  ann.check_reply("WORDS 0 " + ">> ".repeat(338), "ERROR backlog_full")
+  longest = "WORDS 30000" + " a".repeat(506)
+  for _ in 0..4 { ann.check_reply(longest, "OK") }
+  ann.check_reply(longest, "ERROR backlog_full")
+  ann.check_reply("BREAK", "OK")
+}
+
 fn check_cues(edit encoder: Client, wanted: [Str]) {
   var last_start = -1, ends = List<Int>()
   for text in wanted {
@@ -136,6 +154,7 @@ fn main() {
     check_handoff_when_full(port)
   })
 
+  with_relay(port, log: :open, stop_with: :term, () => check_words(port))
   with_relay(port, log: :open, stop_with: :int, () => { _ = join(port, "ENCODER") })
   with_relay(port, log: :full, stop_with: :term, () => check_captions_with_full_log(port))
 }
