@@ -53,7 +53,13 @@ pub spec fn Desk.written(self) -> List<Text> {
   if @open_line is some(open) { @accepted + [open.line.text()] } else { @accepted }
 }
 
+// Returns every word that has been accepted, and hasn't been taken back.
+pub spec fn Desk.words(self) -> List<List<u8>> { wrap.words_on(@written()) }
+
 fn pending_line(writer_name: Str, line: Line) -> PendingLine {
+  claim every word in line.words { word.time <= result.cue_time }
+  claim result.text.parts(' ') == gather.texts_of(line.words)
+
   PendingLine { writer_name, cue_time: line.time(), text: line.text() }
 }
 
@@ -78,7 +84,7 @@ pub fn Desk.is_turn_of(self, writer_id: Int) -> Bool { @turn?.id == writer_id }
 
 // Gives `writer` the turn, and returns whoever had it.
 pub fn Desk.take_over(edit self, take writer: Writer) -> Writer? {
-  claim if (old self).is_turn_of(old writer.id) {
+  claim if (old @turn)?.id == old writer.id {
     identical(self, Desk { ..old self, turn: old writer })
   } else {
     @has_closed_line_of(old self) and @turn == old writer
@@ -166,9 +172,34 @@ pub fn Desk.submit(edit self, writer: Writer, cue_time: Time, text: Str, now: Ti
   @pending.append(lines.map(line => PendingLine { writer_name: writer.name, cue_time, text: line }))
 }
 
+pub spec fn Desk.accepts_words(self, writer_id: Int, time: Time, text: Str, now: Time) -> Bool {
+  @turn?.id == writer_id
+    and time <= now + 30_000
+    and @pending.size + gather.gather(@open_line, text, time, now).line_count() <= 128
+}
+
+pub spec fn Desk.has_added_words(
+  self,
+  earlier: Desk,
+  writer_name: Text,
+  time: Time,
+  text: Str,
+  now: Time,
+) -> Bool {
+  gathered = gather.gather(earlier.open_line, text, time, now)
+  @pending == earlier.pending + gathered.closed.map(line => pending_line(writer_name, line))
+    and @open_line == gathered.open
+}
+
 // Adds all of the words to the open line and those that follow it, or changes nothing.
 pub fn Desk.add_words(edit self, writer: Writer, time: Time, text: Str, now: Time) fails Refusal {
+  claim succeeds == (old self).accepts_words(writer.id, time, text, now)
   claim if fails { identical(self, old self) }
+  claim if succeeds {
+    @has_added_words(old self, writer.name, time, text, now)
+      and @words() == (old self).words() + text.word_list().flat_map(word => wrap.pieces_of(word))
+  }
+
   claim @turn == old @turn and identical(@screen, old @screen)
 
   @check_turn_and_time(writer.id, time, now)
@@ -176,15 +207,33 @@ pub fn Desk.add_words(edit self, writer: Writer, time: Time, text: Str, now: Tim
   if @pending.size + gathered.line_count() > max_pending_lines { fail Refusal.backlog_full }
 
   lines = gathered.closed.map(line => pending_line(writer.name, line))
+  proof words_on_lines(lines.map(line => line.text), gathered.closed)
   @accepted = proof_only(@accepted + lines.map(line => line.text))
   @pending.append(lines)
   @open_line = gathered.open
+  proof words_with_open_line(old self)
+  proof words_with_open_line(self)
+}
+
+pub spec fn Desk.accepts_undo(self, writer_id: Int, now: Time) -> Bool {
+  @turn?.id == writer_id and @open_line is not none and not @is_line_due(now)
+}
+
+// This is true if the open line has lost its last word, and nothing else has changed.
+pub spec fn Desk.has_undone(self, earlier: Desk, now: Time) -> Bool {
+  earlier.open_line is some(was)
+    and identical(self, Desk { ..earlier, open_line: was.without_last_word(now) })
 }
 
 // Takes back the last word of the open line.
 pub fn Desk.undo(edit self, writer_id: Int, now: Time) fails Refusal {
+  claim succeeds == (old self).accepts_undo(writer_id, now)
   claim if fails { identical(self, old self) }
-  claim identical(self, Desk { ..old self, open_line: @open_line })
+  claim if succeeds {
+    @has_undone(old self, now)
+      and @words().is_prefix_of((old self).words())
+      and @words().size == (old self).words().size - 1
+  }
 
   if not @is_turn_of(writer_id) { fail Refusal.not_your_turn }
   open = @open_line else fail Refusal.too_late
@@ -193,7 +242,7 @@ pub fn Desk.undo(edit self, writer_id: Int, now: Time) fails Refusal {
 }
 
 pub fn Desk.break_line(edit self, writer_id: Int) fails Refusal {
-  claim succeeds == (old self).is_turn_of(writer_id)
+  claim succeeds == ((old @turn)?.id == writer_id)
   claim if succeeds { @has_closed_line_of(old self) } else { identical(self, old self) }
   claim @turn == old @turn
 
@@ -211,6 +260,12 @@ pub fn Desk.next_air_time(self, now: Time) -> Int? {
   claim result == if @pending.is_empty() { none } else { @screen.retime(@pending[0].cue_time, now) }
 
   @screen.retime((try @pending.first()).cue_time, now)
+}
+
+// A line can air in the same millisecond as its wait ends, but never while it's open.
+pub spec fn Desk.has_line_to_air(self, now: Time) -> Bool {
+  closed = if @is_line_due(now) { @waiting() } else { @pending }
+  closed.first() is some(line) and @screen.retime(line.cue_time, now) == now
 }
 
 // Airs the first pending line if it's due. Each line needs a start of its own, so only one can be.
@@ -232,4 +287,31 @@ pub fn Desk.air(edit self, now: Time) -> AiredLine? {
   line = try @screen.show(next.text, next.cue_time, now)
   @pending.remove(0)
   line
+}
+
+proof fn words_with_open_line(desk: Desk) {
+  claim desk.words()
+    == wrap.words_on(desk.accepted) + gather.texts_of(gather.words_in(desk.open_line))
+
+  if desk.open_line is some(open) {
+    prove open.line.text().parts(' ') == gather.texts_of(open.line.words)
+    prove wrap.words_on([open.line.text()]) == open.line.text().parts(' ')
+    prove wrap.words_on(desk.accepted + [open.line.text()])
+      == wrap.words_on(desk.accepted) + wrap.words_on([open.line.text()])
+  }
+}
+
+proof fn words_on_lines(texts: [Text], lines: [Line]) {
+  decreases lines.size
+  require texts.size == lines.size
+  require every at in 0..lines.size { texts[at].parts(' ') == gather.texts_of(lines[at].words) }
+  claim wrap.words_on(texts) == gather.texts_of(lines.flat_map(line => line.words))
+
+  if lines.size > 0 {
+    last = lines.size - 1
+    words_on_lines(texts[..last], lines[..last])
+    prove wrap.words_on(texts) == wrap.words_on(texts[..last]) + texts[last].parts(' ')
+    prove lines.flat_map(line => line.words)
+      == lines[..last].flat_map(line => line.words) + lines[last].words
+  }
 }

@@ -14,9 +14,10 @@ pub type Line { pub readonly words: List<Word> }
   claim every word in @words { word.text.size > 0 and not word.text.bytes.has(' ') }
 
 pub fn Line.text(self) -> Text {
-  claim result.parts(' ') == @words.map(word => word.text.bytes)
+  claim result.parts(' ') == texts_of(@words)
   claim result.char_count() <= 32
 
+  proof joined_width(texts_of(@words))
   @words.map(word => word.text[..]).join(" ")
 }
 
@@ -59,19 +60,64 @@ pub fn OpenLine.without_last_word(self, now: Time) -> OpenLine? {
 
 pub data Gathered { closed: List<Line>, open: OpenLine? }
 
-pub fn Gathered.line_count(self) -> Int { @closed.size + Int(@open is not none) }
+pub spec fn Gathered.words(self) -> List<Word> {
+  @closed.flat_map(line => line.words) + words_in(@open)
+}
+
+pub spec fn words_in(open: OpenLine?) -> List<Word> {
+  if open is some(each) { each.line.words } else { [] }
+}
+
+pub spec fn texts_of(words: [Word]) -> List<List<u8>> { words.map(word => word.text.bytes) }
+
+// This is true if `later` is `earlier`, followed by words that all have this time.
+spec fn grew_at(time: Time, earlier: [Word], later: [Word]) -> Bool {
+  earlier.is_prefix_of(later) and every at in earlier.size..later.size { later[at].time == time }
+}
+
+pub fn Gathered.line_count(self) -> Int {
+  claim result == @closed.size + if @open is none { 0 } else { 1 }
+
+  @closed.size + Int(@open is not none)
+}
 
 // Adds each word of `text` to the open line, or to a new one. Returns the lines that this closes,
 // and the one that's left open.
 pub fn gather(take open: OpenLine?, text: Str, time: Time, now: Time) -> Gathered {
+  // No word is lost, repeated or moved, and each has the time that it was given.
+  claim texts_of(result.words())
+    == texts_of(words_in(old open)) + text.word_list().flat_map(word => wrap.pieces_of(word))
+  claim grew_at(time, words_in(old open), result.words())
+
+  // Adding words never restarts a line's three seconds, or changes one whose wait has ended.
+  claim if result.open is some(left) {
+    left.opened_at == if result.closed.is_empty() { (old open)?.opened_at else now } else { now }
+  }
+
+  claim if old open is some(was) and was.closes_at() <= now { result.closed.first() == was.line }
+
   var gathered = Gathered { closed: [], open }
   if gathered.open is some(line) and line.closes_at() <= now { gathered.close() }
-  for word in text.words() { gathered.add(word, time, now) }
+  for word in text.words() {
+    invariant texts_of(gathered.words()) + _rest.remaining().flat_map(each => wrap.pieces_of(each))
+      == texts_of(words_in(old open)) + text.word_list().flat_map(each => wrap.pieces_of(each))
+    invariant grew_at(time, words_in(old open), gathered.words())
+    invariant if gathered.closed.is_empty() {
+      (gathered.open?.opened_at else now) == ((old open)?.opened_at else now)
+    } else {
+      (gathered.open?.opened_at else now) == now
+    }
+
+    gathered.add(word, time, now)
+  }
+
   gathered
 }
 
 fn Gathered.add(edit self, word: Str, time: Time, now: Time) {
   proved require word.size > 0 and not word.bytes.has(' ')
+  claim texts_of(@words()) == texts_of((old self).words()) + wrap.pieces_of(word)
+  claim grew_at(time, (old self).words(), @words())
 
   if edit @open is some(open) and open.line.continues_with(word) {
     open.line.words.push(Word { text: word, time })
@@ -90,5 +136,15 @@ fn Gathered.add(edit self, word: Str, time: Time, now: Time) {
 }
 
 fn Gathered.close(edit self) {
+  claim @words() == (old self).words()
+
   if @open.take() is some(open) { @closed.push(open.line) }
+}
+
+proof fn joined_width(words: [[u8]]) {
+  decreases words.size
+  require words.size > 0
+  claim words.join(" ").char_count() == words.sum(word => word.char_count() + 1) - 1
+
+  if words.size > 1 { joined_width(words[..words.size - 1]) }
 }

@@ -44,8 +44,10 @@ pub type Relay {
   // The turn only moves when a writer takes over or leaves.
   claim every method except [disconnect, receive, run, take_over] { @desk.turn == old @desk.turn }
 
-  // Text is only added by a client's line.
-  claim every method except [receive, run, submit] { @desk.accepted == old @desk.accepted }
+  // Text is only added or taken back by a client's line.
+  claim every method except [receive, run, submit, add_words, undo] {
+    @desk.written() == (old @desk).written()
+  }
 
   // Messages only leave the outbox for the server.
   claim every method except [take_outputs] { @outbox.taken == old @outbox.taken }
@@ -73,6 +75,17 @@ spec fn Relay.cues_owed(self, id: ClientId, later: Desk) -> List<AiredLine> {
   if @role_of(id) == :encoder { aired_since } else { [] }
 }
 
+// A command that's accepted gets `OK`. Any other changes nothing, and a writer is told so.
+spec fn Relay.has_replied(self, earlier: Relay, id: ClientId, is_accepted: Bool) -> Bool {
+  if is_accepted {
+    @sent_since(earlier, id) == [:ok]
+  } else {
+    @sent_since(earlier, id) != [:ok]
+      and (earlier.role_of(id) is not some(:writer(_)) or @sent_since(earlier, id) is [:refused(_)])
+      and identical(@desk, earlier.desk)
+  }
+}
+
 spec fn Relay.has_answered_cue(
   self,
   earlier: Relay,
@@ -81,15 +94,40 @@ spec fn Relay.has_answered_cue(
   text: Str,
   now: Time,
 ) -> Bool {
-  if earlier.desk.accepts(id, time, text, now) {
-    @sent_since(earlier, id) == [:ok]
-      and earlier.role_of(id) is some(:writer(name))
-      and @desk.pending == earlier.desk.pending + desk.lines_of_cue(name, time, text)
-  } else {
-    @sent_since(earlier, id) != [:ok]
-      and (earlier.role_of(id) is not some(:writer(_)) or @sent_since(earlier, id) is [:refused(_)])
-      and @desk.pending == earlier.desk.pending
-  }
+  is_accepted = earlier.desk.accepts(id, time, text, now)
+  @has_replied(earlier, id, is_accepted)
+    and if is_accepted {
+      earlier.role_of(id) is some(:writer(name))
+        and @desk.pending == earlier.desk.waiting() + desk.lines_of_cue(name, time, text)
+        and @desk.open_line is none
+    }
+}
+
+spec fn Relay.has_answered_words(
+  self,
+  earlier: Relay,
+  id: ClientId,
+  time: Time,
+  text: Str,
+  now: Time,
+) -> Bool {
+  is_accepted = earlier.desk.accepts_words(id, time, text, now)
+  @has_replied(earlier, id, is_accepted)
+    and if is_accepted {
+      earlier.role_of(id) is some(:writer(name))
+        and @desk.has_added_words(earlier.desk, name, time, text, now)
+    }
+}
+
+spec fn Relay.has_answered_undo(self, earlier: Relay, id: ClientId, now: Time) -> Bool {
+  is_accepted = earlier.desk.accepts_undo(id, now)
+  @has_replied(earlier, id, is_accepted) and if is_accepted { @desk.has_undone(earlier.desk, now) }
+}
+
+spec fn Relay.has_answered_break(self, earlier: Relay, id: ClientId) -> Bool {
+  is_accepted = earlier.desk.turn?.id == id
+  @has_replied(earlier, id, is_accepted)
+    and if is_accepted { @desk.has_closed_line_of(earlier.desk) }
 }
 
 pub fn Relay.new() -> Relay { Relay {} }
@@ -146,13 +184,26 @@ pub fn Relay.receive(edit self, id: ClientId, line: [u8], now: Time) {
     @has_answered_cue(old self, id, time, text, now)
   }
 
-  // If a writer is told that her cue was accepted, then every word that she sent will air.
-  claim if protocol.is_captioned(line, "CUE") and @sent_since(old self, id) == [:ok] {
-    wrap.words_on(@desk.accepted)
-      == wrap.words_on(old @desk.accepted)
-        + protocol.caption_of(line).flat_map(word => wrap.pieces_of(word))
+  claim if protocol.is_captioned(line, "WORDS")
+      and protocol.parse_command(line) returns :words(time, text) {
+    @has_answered_words(old self, id, time, text, now)
+  }
+
+  claim if protocol.is_just(line, "UNDO") { @has_answered_undo(old self, id, now) }
+  claim if protocol.is_just(line, "BREAK") { @has_answered_break(old self, id) }
+
+  // If a writer is told that her text was accepted, then every word that she sent will air, unless
+  // she's told that she has taken it back. A line that doesn't get `OK` changes nothing.
+  claim if @sent_since(old self, id) != [:ok] {
+    identical(@desk, old @desk)
+  } else if protocol.is_captioned(line, "CUE") or protocol.is_captioned(line, "WORDS") {
+    @desk.words()
+      == (old @desk).words() + protocol.caption_of(line).flat_map(word => wrap.pieces_of(word))
+  } else if protocol.is_just(line, "UNDO") {
+    @desk.words().is_prefix_of((old @desk).words())
+      and @desk.words().size == (old @desk).words().size - 1
   } else {
-    @desk.accepted == old @desk.accepted
+    @desk.written() == (old @desk).written() and @desk.waiting() == (old @desk).waiting()
   }
 
   // A writer who loses the turn is told who has it now. No other client hears of this line.
@@ -198,6 +249,9 @@ pub fn Relay.reject(edit self, id: ClientId, problem: Problem) {
 // Returns when `advance` next has something to do, or none if it won't until a client acts.
 pub fn Relay.next_deadline(self, now: Time) -> Int? {
   claim if @desk.next_air_time(now) is some(time) { result is some(deadline) and deadline <= time }
+  claim if @desk.open_line is some(open) {
+    result is some(deadline) and deadline <= open.closes_at()
+  }
 
   var deadlines = @clients.filter_map((_, client) => client.greeting_deadline())
   if @desk.next_air_time(now) is some(time) { deadlines.push(time) }
@@ -208,7 +262,8 @@ pub fn Relay.next_deadline(self, now: Time) -> Int? {
 // Does what's due at this time, and returns true if a line aired. Call it after each of a client's
 // events too.
 pub fn Relay.advance(edit self, now: Time) -> Bool {
-  claim result == ((old @desk).next_air_time(now) == now)
+  claim result == (old @desk).has_line_to_air(now)
+  claim @desk.open_line == if (old @desk).is_line_due(now) { none } else { old @desk.open_line }
   claim @desk.screen.aired.size == (old @desk).screen.aired.size + Int(result)
   claim @announced_live == @desk.live_name()
 
@@ -275,6 +330,9 @@ fn Relay.run(edit self, id: ClientId, role: Role, command: Command, now: Time) {
     }
 
   claim if command is :cue(time, text) { @has_answered_cue(old self, id, time, text, now) }
+  claim if command is :words(time, text) { @has_answered_words(old self, id, time, text, now) }
+  claim if command is :undo { @has_answered_undo(old self, id, now) }
+  claim if command is :break_line { @has_answered_break(old self, id) }
 
   match (command, role) {
     (:status, _) => @outbox.send(id, :status(@status(now)))
