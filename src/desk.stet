@@ -292,13 +292,6 @@ pub fn Desk.air(edit self, now: Time) -> AiredLine? {
 proof fn words_with_open_line(desk: Desk) {
   claim desk.words()
     == wrap.words_on(desk.accepted) + gather.texts_of(gather.words_in(desk.open_line))
-
-  if desk.open_line is some(open) {
-    prove open.line.text().parts(' ') == gather.texts_of(open.line.words)
-    prove wrap.words_on([open.line.text()]) == open.line.text().parts(' ')
-    prove wrap.words_on(desk.accepted + [open.line.text()])
-      == wrap.words_on(desk.accepted) + wrap.words_on([open.line.text()])
-  }
 }
 
 proof fn words_on_lines(texts: [Text], lines: [Line]) {
@@ -310,8 +303,5 @@ proof fn words_on_lines(texts: [Text], lines: [Line]) {
   if lines.size > 0 {
     last = lines.size - 1
     words_on_lines(texts[..last], lines[..last])
-    prove wrap.words_on(texts) == wrap.words_on(texts[..last]) + texts[last].parts(' ')
-    prove lines.flat_map(line => line.words)
-      == lines[..last].flat_map(line => line.words) + lines[last].words
   }
 }

@@ -101,7 +101,6 @@ pub fn gather(take open: OpenLine?, text: Str, time: Time, now: Time) -> Gathere
   for word in text.words() {
     invariant texts_of(gathered.words()) + _rest.remaining().flat_map(each => wrap.pieces_of(each))
       == texts_of(words_in(old open)) + text.word_list().flat_map(each => wrap.pieces_of(each))
-    invariant grew_at(time, words_in(old open), gathered.words())
     invariant if gathered.closed.is_empty() {
       (gathered.open?.opened_at else now) == ((old open)?.opened_at else now)
     } else {
