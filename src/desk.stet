@@ -225,15 +225,15 @@ pub spec fn Desk.has_undone(self, earlier: Desk, now: Time) -> Bool {
     and identical(self, Desk { ..earlier, open_line: was.without_last_word(now) })
 }
 
+pub spec fn Desk.lacks_last_word_of(self, earlier: Desk) -> Bool {
+  @words().is_prefix_of(earlier.words()) and @words().size == earlier.words().size - 1
+}
+
 // Takes back the last word of the open line.
 pub fn Desk.undo(edit self, writer_id: Int, now: Time) fails Refusal {
   claim succeeds == (old self).accepts_undo(writer_id, now)
   claim if fails { identical(self, old self) }
-  claim if succeeds {
-    @has_undone(old self, now)
-      and @words().is_prefix_of((old self).words())
-      and @words().size == (old self).words().size - 1
-  }
+  claim if succeeds { @has_undone(old self, now) and @lacks_last_word_of(old self) }
 
   if not @is_turn_of(writer_id) { fail Refusal.not_your_turn }
   open = @open_line else fail Refusal.too_late

@@ -200,8 +200,7 @@ pub fn Relay.receive(edit self, id: ClientId, line: [u8], now: Time) {
     @desk.words()
       == (old @desk).words() + protocol.caption_of(line).flat_map(word => wrap.pieces_of(word))
   } else if protocol.is_just(line, "UNDO") {
-    @desk.words().is_prefix_of((old @desk).words())
-      and @desk.words().size == (old @desk).words().size - 1
+    @desk.lacks_last_word_of(old @desk)
   } else {
     @desk.written() == (old @desk).written() and @desk.waiting() == (old @desk).waiting()
   }
@@ -333,6 +332,15 @@ fn Relay.run(edit self, id: ClientId, role: Role, command: Command, now: Time) {
   claim if command is :words(time, text) { @has_answered_words(old self, id, time, text, now) }
   claim if command is :undo { @has_answered_undo(old self, id, now) }
   claim if command is :break_line { @has_answered_break(old self, id) }
+  claim if @sent_since(old self, id) != [:ok] {
+    identical(@desk, old @desk)
+  } else if command is :cue(_, text) | :words(_, text) {
+    @desk.words() == (old @desk).words() + text.word_list().flat_map(word => wrap.pieces_of(word))
+  } else if command is :undo {
+    @desk.lacks_last_word_of(old @desk)
+  } else {
+    @desk.written() == (old @desk).written() and @desk.waiting() == (old @desk).waiting()
+  }
 
   match (command, role) {
     (:status, _) => @outbox.send(id, :status(@status(now)))
