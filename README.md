@@ -1,6 +1,6 @@
 # Live caption relay
 
-A TCP server that takes timed captions from stenographers, and passes them to a broadcast encoder. It wraps their text, shifts late cues to valid times, and lets one writer take over from another in mid-program.
+A TCP server that takes timed captions from stenographers, and passes them to a broadcast encoder. It wraps their text, gathers single words into lines, shifts late cues to valid times, and lets one writer take over from another in mid-program.
 
     stet build
     tmp/main --listen 127.0.0.1:7000
@@ -21,9 +21,12 @@ A client begins with `WRITER name`, `ENCODER` or `OPERATOR`, and gets `WELCOME t
 
 | Command | From | Reply |
 |-|-|-|
-| `TAKEOVER` | a writer, including the first | `OK`. It's now this writer's turn, and only her cues are accepted |
+| `TAKEOVER` | a writer, including the first | `OK`. It's now this writer's turn, and only her text is accepted |
 | `CUE time text` | the writer whose turn it is | `OK`. The text airs at that time, or as soon afterward as it can |
-| `STATUS` | anyone | `STATUS clock=2350 live=ann turn=bob pending=3 encoders=1`, where `pending` counts lines |
+| `WORDS time text` | the same writer | `OK`. Each word is added to her open line, which is opened if need be |
+| `UNDO` | the same writer | `OK`. The open line's last word is removed, and never airs. If it was the only one, no line is left open |
+| `BREAK` | the same writer | `OK`. The open line closes, if there is one |
+| `STATUS` | anyone | `STATUS clock=2350 live=ann turn=bob pending=3 encoders=1`, where `pending` counts lines, including an open one |
 
 The relay also sends these without being asked:
 
@@ -33,17 +36,37 @@ The relay also sends these without being asked:
 | `RELIEVED name` | the outgoing writer | That writer has taken over |
 | `LIVE name` | writers and operators, after the welcome and at each change | This writer is on air. `-` means nobody |
 
-After a takeover, the outgoing writer stays live until all her accepted cues have aired. The incoming writer can start at once, unless the backlog is full, and her cues wait behind them.
+After a takeover, the outgoing writer stays live until all her accepted text has aired. The incoming writer can start at once, unless the backlog is full, and her text waits behind it.
 
 | Error | Cause |
 |-|-|
 | `bad_greeting` | The first line wasn't a greeting, or took over 10 seconds. The connection is closed |
-| `bad_command`, `bad_time` | The command is unknown, or its time isn't a whole number below 2^53 |
+| `bad_command`, `bad_time` | The command is unknown or has more after it than it takes, or its time isn't a whole number below 2^53 |
 | `bad_text` | The text is missing, isn't UTF-8, or has a control character or a direction mark |
 | `line_too_long` | The line has over 1,024 bytes, counting its ending |
 | `not_a_writer`, `not_your_turn` | The client isn't a writer, or it isn't her turn |
-| `too_far_ahead` | The cue's time is over 30 seconds from now |
-| `backlog_full` | Over 128 lines would be waiting |
+| `too_far_ahead` | The time is over 30 seconds from now |
+| `backlog_full` | Over 128 lines would be waiting, counting an open one |
+| `too_late` | No line is open for `UNDO` to change |
+
+A refused command changes nothing.
+
+### Writing word by word
+Each cue gets lines of its own, so send single words by `WORDS`. They're gathered in an open line, which can be corrected, and doesn't air until it closes. That happens at the first of these:
+- The next word would take it past 32 characters, or begins with `>>`, which marks a new speaker. That word opens the next line.
+- A second has passed since the last accepted `WORDS` or `UNDO`, or 3 seconds since the line was opened. Both waits go by the relay's clock, and a command that arrives just as one ends finds the line closed.
+- The writer sends `BREAK`, or a `CUE` that's accepted, whose lines come after it.
+- Another writer takes over, or she disconnects.
+
+A closed line airs as a one-line cue would, and its time is the latest that was given for any word still in it. A word of over 32 characters closes the open line and is cut as in a cue. All its pieces close at once, so it can't be taken back.
+
+| At | The writer sends | The open line | The encoder gets |
+|-|-|-|-|
+| 1000 | `WORDS 0 The cat` | The cat | |
+| 1200 | `UNDO` | The | |
+| 1400 | `WORDS 0 catalog` | The catalog | |
+| 1700 | `WORDS 0 >> Thanks` | >> Thanks | `CUE 1700 2700 The catalog` |
+| 2700 | | | `CUE 2700 3700 >> Thanks` |
 
 ## What's proved
 **The screen**
@@ -51,10 +74,17 @@ After a takeover, the outgoing writer stays live until all her accepted cues hav
 - Retiming gives a time after every line that has aired, and never before the cue's own time or the present. Beyond that, a line only waits while two others are shown.
 
 **The text**
-- A line is read as a cue exactly when it's `CUE`, a time and some printable words. No cue or name that's accepted has a control character or a direction mark.
-- A cue is accepted exactly when it's its writer's turn, it isn't too far ahead, and it fits in the backlog. Then she gets `OK`, and all the words that she sent are queued in order, with her name and her time. Otherwise she gets an error. Nothing else is ever queued.
+- A line is read as `CUE` or `WORDS` exactly when it's that word, a time and some printable words. No text or name that's accepted has a control character or a direction mark.
+- A cue is accepted exactly when it's its writer's turn, it isn't too far ahead, and it fits in the backlog. Then she gets `OK`, and all the words that she sent are queued in order, after any open line, with her name and her time. Otherwise she gets an error.
 - Wrapping gives lines of at most 32 characters. Only a word that's longer than a line is split, and it loses nothing. Any space ends a word, except a no-break or zero-width one.
 - Accepted lines leave the queue only by airing, once each and in order. So at a handoff no cue is cut in two, and the outgoing writer's text comes first.
+
+**Word by word**
+- `WORDS` is accepted exactly when it's its writer's turn, it isn't too far ahead, and the lines that it makes fit in the backlog. Then she gets `OK`, and all her words follow those already accepted, in order. Otherwise she gets an error.
+- `UNDO` gets `OK` exactly when it's her turn, a line is open and neither wait has ended. It removes that line's last word and no other. Nothing but `CUE`, `WORDS` and `UNDO` adds or removes a word, and a command that doesn't get `OK` leaves the text, the turn and both waits as they were.
+- A closed line has at most 32 characters, and is queued under its writer's name, with the latest time of the words still in it. So the rules above hold for it, and no word airs early.
+- No line stays open past `BREAK`, an accepted cue or the end of its writer's turn. Whenever the relay looks at what's due, it closes the line exactly if a wait has ended, and neither adding a word to a line nor removing one restarts its 3 seconds.
+- At most 128 lines are waiting, counting an open one.
 
 **The clients**
 - Each line that airs is sent once, in order, to every encoder that has greeted the relay and hasn't left, and to nobody else.
@@ -68,13 +98,14 @@ No index or sum in the relay's own code can fail, apart from its count of connec
 ## What's only tested
 The proofs begin at a whole line from a client, and end when a message is passed to `conns`, which writes to the sockets. They take the time as given. So these are only tested:
 - Cutting a connection's bytes into lines, matching them to a client, and noticing that it has left.
-- Reading the clock, waking when a line is due, looking at what's due after each event, and writing a line at once while many clients keep the relay busy.
+- Reading the clock, waking when a line is due to air or to close, looking at what's due after each event, and writing a line at once while many clients keep the relay busy.
 - That a writer's or an operator's greeting is accepted, and that `TAKEOVER` and a bad line each get a reply.
-- How messages are spelled, which error a bad line or a refused cue gets, the clock and the counts in `STATUS`, and that `LIVE` isn't repeated.
+- How messages are spelled, which error a bad line or a refused command gets, the clock and the counts in `STATUS`, and that `LIVE` isn't repeated.
 - That a line is filled with as many words as fit, and just how long it stays up.
+- That `>>` starts a new line, that all the pieces of a long word close at once, and that `WORDS` restarts the one-second wait.
 - The timeouts, the limits on connections and names, that neither a client who stops reading nor a full log holds anyone up, and shutdown.
 
-Scripted and generated handoffs run on a simulated network, where the first rule above is checked at every step against what an encoder receives. In some, writers and encoders come and go, and all that each client hears has to match a plain model (src/model.tests) to the millisecond. test/run.stet runs a handoff on the built relay with all its connections in use.
+Scripted and generated handoffs run on a simulated network, where the first rule above is checked at every step against what an encoder receives. In some, writers send cues and words and take words back, clients come and go, and all that each client hears has to match a plain model (src/model.tests) to the millisecond. test/run.stet runs a handoff on the built relay with all its connections in use, and fills its backlog with the longest `WORDS`.
 
 ## What's checked at run time
-The server panics if its clock is out of range, if a connection that it has accepted doesn't fit, or if data comes from one that it doesn't know.
+The server panics if its clock is out of range, if a connection that it has accepted doesn't fit, if data comes from one that it doesn't know, or if a gathered line has no words, which the proofs rule out.

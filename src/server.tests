@@ -807,3 +807,14 @@ test "BREAK airs a line at once, and corrections can't hold one open for over th
 
   expect aired_cues() == ["CUE 1000 2000 Now", "CUE 4000 5000 a b"]
 }
+
+test "the example in README.md airs as it says" {
+  _ = in_studio([
+    says("ann", 1000, "WORDS 0 The cat"),
+    says("ann", 1200, "UNDO"),
+    says("ann", 1400, "WORDS 0 catalog"),
+    says("ann", 1700, "WORDS 0 >> Thanks"),
+  ])
+
+  expect aired_cues() == ["CUE 1700 2700 The catalog", "CUE 2700 3700 >> Thanks"]
+}
