@@ -6,19 +6,36 @@ const max_pause_ms = 1000
 const max_open_ms = 3000
 const new_speaker_mark = ">>"
 
-// A word keeps its own time, so that a mistyped one is taken back along with it.
+// A word keeps its own time, so that a mistyped one is taken back along with it. A mark is kept as
+// a word of its own, and is only joined to the one before it in the line's text.
 pub data Word { text: Text, time: Time }
 
+fn is_mark(word: Str) -> Bool { word.bytes.all(c => c is '.' | ',' | '?' | '!' | ':' | ';') }
+
+// Returns how many characters a word adds to a line that already has one.
+fn added_width(word: Str) -> Int { word.char_count() + Int(not is_mark(word)) }
+
+fn width_of(words: [Word]) -> Int {
+  proved require words.size > 0
+
+  words[0].text.char_count() + words[1..].sum(word => added_width(word.text))
+}
+
 pub type Line { pub readonly words: List<Word> }
-  claim @words.size > 0 and @words.sum(word => word.text.char_count() + 1) - 1 <= 32
+  claim @words.size > 0 and width_of(@words) <= 32
   claim every word in @words { word.text.size > 0 and not word.text.bytes.has(' ') }
 
 pub fn Line.text(self) -> Text {
   claim result.parts(' ') == texts_of(@words)
   claim result.char_count() <= 32
 
-  proof joined_width(texts_of(@words))
-  @words.map(word => word.text[..]).join(" ")
+  var text = ""
+  for at, word in @words {
+    if at > 0 and not is_mark(word.text) { text.push(' ') }
+    text.add(word.text)
+  }
+
+  text
 }
 
 // Returns the latest time that was given for any of the line's words.
@@ -30,8 +47,7 @@ pub fn Line.time(self) -> Time {
 }
 
 fn Line.continues_with(self, word: Str) -> Bool {
-  width = @words.sum(each => each.text.char_count() + 1) + word.char_count()
-  width <= line_width and not word.starts_with(new_speaker_mark)
+  width_of(@words) + added_width(word) <= line_width and not word.starts_with(new_speaker_mark)
 }
 
 // Both times are by the relay's clock.
@@ -138,12 +154,4 @@ fn Gathered.close(edit self) {
   claim @words() == (old self).words()
 
   if @open.take() is some(open) { @closed.push(open.line) }
-}
-
-proof fn joined_width(words: [[u8]]) {
-  decreases words.size
-  require words.size > 0
-  claim words.join(" ").char_count() == words.sum(word => word.char_count() + 1) - 1
-
-  if words.size > 1 { joined_width(words[..words.size - 1]) }
 }

@@ -41,3 +41,23 @@ test "a line has the latest of its own words' times, and its waits go by the rel
   expect second.closed.map(line => line.time()) == [9000]
   expect second.open?.line.time() == 500
 }
+
+test "only a word that's made of the six characters is a mark" {
+  mark = each(".", ",", "?", "!", ":", ";", "?!", ".,?!:;")
+  expect lines_after([(0, "a {mark} b")]) == ([], "a{mark} b")
+  other = each(".5", "5.", ".a.", "-", "'", ")", "…", "。", "¿", "\u{a0}?")
+  expect lines_after([(0, "a {other} b")]) == ([], "a {other} b")
+}
+
+test "the space that a mark leaves out takes no room on the line" {
+  word = "é".repeat(27)
+  expect lines_after([(0, "{word} , b ."), (1, ".")]) == ([], "{word}, b..")
+  expect lines_after([(0, ", {word} , b")]) == ([], ", {word}, b")
+  expect lines_after([(0, ", {word} , bc")]) == ([", {word},"], "bc")
+}
+
+test "a mark never changes a line that has closed" {
+  expect lines_after([(0, "a"), (999, "."), (1999, "?"), (2000, "!")]) == (["a."], "?!")
+  full = "x".repeat(32)
+  expect lines_after([(0, "{full}y .")]) == ([full, "y"], ".")
+}

@@ -82,9 +82,10 @@ fn Model.add(edit self, word: Str, time: Int) {
     return
   }
 
-  if word.starts_with(">>") or "{@open_text()} {word}".char_count() > 32 { @close() }
+  typed = Typed { text: word, time }
+  if word.starts_with(">>") or spell(@open + [typed]).char_count() > 32 { @close() }
   if @open.is_empty() { @opened_at = @now }
-  @open.push(Typed { text: word, time })
+  @open.push(typed)
 }
 
 pub fn Model.undo(edit self, peer: Str) {
@@ -107,10 +108,8 @@ fn Model.refusal(self, peer: Str, time: Int = 0) -> Text? {
   if time - @now > 30_000 { "too_far_ahead" } else { none }
 }
 
-fn Model.open_text(self) -> Text { @open.map(word => word.text).join(" ") }
-
 fn Model.close(edit self) {
-  if @open.map(word => word.time).max() is some(time) { @queue(@open_text(), time) }
+  if @open.map(word => word.time).max() is some(time) { @queue(spell(@open), time) }
   @open.clear()
 }
 
@@ -172,6 +171,12 @@ fn Model.tell(edit self, peer: Str, line: Str) {
 
 fn Model.tell_all(edit self, roles: [Str], line: Str) {
   for member in @members.filter(each => roles.has(each.role)) { @tell(member.peer, line) }
+}
+
+fn Typed.is_mark(self) -> Bool { @text.chars.all(c => ".,?!:;".contains("{c}")) }
+
+fn spell(words: [Typed]) -> Text {
+  words.map(word => if word.is_mark() { word.text } else { " {word.text}" }).join("").trim_start()
 }
 
 fn fill_lines(words: [Text]) -> List<Text> {

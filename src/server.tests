@@ -311,7 +311,17 @@ type Length = phrase(WordCount) | flood
 
 // With a few short words, a long one makes a line of about 32 characters. Some don't fit on one.
 type LongSize = Int where 24 <= it <= 34
-type Token = short | long(LongSize) | new_speaker | two_lines_long
+type MarkSize = Int where 1 <= it <= 3
+
+type Token =
+  | short
+  | long(LongSize)
+  | new_speaker
+  | two_lines_long
+  | mark(MarkSize)
+  | long_mark(LongSize)
+  | almost_mark
+
 type Stroke = short_word(Lead) | word(Lead, Token) | words(Lead, Token, Token) | undo | break_line
 
 // These keep a line open, or land on either side of the end of a wait.
@@ -403,6 +413,7 @@ fn Rehearsal.cue(edit self, seat: Seat, lead: Lead, length: Length) {
 
 fn Rehearsal.words(edit self, peer: Str, lead: Lead, tokens: [Token]) {
   time = @time_for(lead)
+  marks = ".,?!:;".repeat(6)
   words = List.filled_by(tokens.size, n => {
     stem = "{@scripts.size}{n}"
     match tokens[n] {
@@ -410,6 +421,9 @@ fn Rehearsal.words(edit self, peer: Str, lead: Lead, tokens: [Token]) {
       :long(size) => stem + "é".repeat(size - stem.size)
       :new_speaker => ">>{stem}"
       :two_lines_long => stem.pad_end(64, 'x')
+      :mark(size) => marks[@scripts.size % 6..][..size]
+      :long_mark(size) => marks[..size]
+      :almost_mark => ".{stem}?"
     }
   })
 
@@ -817,4 +831,68 @@ test "the example in README.md airs as it says" {
   ])
 
   expect aired_cues() == ["CUE 1700 2700 The catalog", "CUE 2700 3700 >> Thanks"]
+}
+
+test "marks that are sent one by one join the words before them" {
+  run = in_studio(word_by_word("Good evening , and welcome to the news at ten .", gap_ms: 300))
+  expect run.replies("ann") == oks(11)
+  expect aired_cues()
+    == ["CUE 3100 5020 Good evening, and welcome to the", "CUE 5000 6000 news at ten."]
+}
+
+test "marks in a row all join, and the spaces that are left out don't keep the line up" {
+  run = in_studio([says("ann", 1000, "WORDS 0 Well ... yes ; no : why ? !")])
+  expect run.replies("ann") == oks(1)
+  expect aired_cues() == ["CUE 2000 3320 Well... yes; no: why?!"]
+}
+
+test "UNDO takes back one mark at a time, and a mark restarts the one-second wait" {
+  run = in_studio([
+    says("ann", 1000, "WORDS 0 Thank you"),
+    says("ann", 1200, "WORDS 0 ? !!"),
+    says("ann", 1400, "UNDO"),
+    says("ann", 1600, "UNDO"),
+    says("ann", 1800, "UNDO"),
+    says("ann", 2000, "WORDS 0 goodness"),
+    says("ann", 2800, "WORDS 0 ."),
+  ])
+
+  expect run.replies("ann") == oks(7)
+  expect aired_cues() == ["CUE 3800 4800 Thank goodness."]
+}
+
+test "a mark's time counts toward its line's, unless it's taken back" {
+  run = in_studio([
+    says("ann", 1000, "WORDS 0 Wait"),
+    says("ann", 1200, "WORDS 20000 ?"),
+    says("ann", 1400, "UNDO"),
+    says("ann", 1600, "WORDS 5000 !"),
+  ])
+
+  expect run.replies("ann") == oks(4)
+  expect aired_cues() == ["CUE 5000 6000 Wait!"]
+}
+
+test "after a handoff, a mark opens a line and doesn't join the outgoing writer's" {
+  run = in_studio([
+    says("ann", 1000, "WORDS 0 Back to you"),
+    says("bob", 1200, "TAKEOVER"),
+    says("ann", 1300, "WORDS 0 ."),
+    says("bob", 1400, "WORDS 0 .. . and now"),
+    says("bob", 1500, "BREAK"),
+  ])
+
+  expect run.replies("ann") == ["OK", "ERROR not_your_turn"]
+  expect run.replies("bob") == oks(3)
+  expect aired_cues() == ["CUE 1200 2200 Back to you", "CUE 1500 2500 ... and now"]
+}
+
+test "other punctuation keeps its space, and so does any in a cue" {
+  run = in_studio([
+    says("ann", 1000, "WORDS 0 Up .5 - or 2 % ."),
+    says("ann", 1200, "CUE 0 Oui ? Non !"),
+  ])
+
+  expect run.replies("ann") == oks(2)
+  expect aired_cues() == ["CUE 1200 2200 Up .5 - or 2 %.", "CUE 1201 2201 Oui ? Non !"]
 }
