@@ -134,6 +134,7 @@ fn Gathered.add(edit self, word: Str, time: Time, now: Time) {
   claim texts_of(@words()) == texts_of((old self).words()) + wrap.pieces_of(word)
   claim grew_at(time, (old self).words(), @words())
 
+  if is_mark(word) { @make_room_for(word, now) }
   if edit @open is some(open) and open.line.continues_with(word) {
     open.line.words.push(Word { text: word, time })
     open.edited_at = now
@@ -148,6 +149,19 @@ fn Gathered.add(edit self, word: Str, time: Time, now: Time) {
     // No piece stays open, so that part of a word can't be taken back.
     @closed.append(wrap.cut(word).map(piece => Line { words: [Word { text: piece, time }] }))
   }
+}
+
+// If the open line has no room for this mark, its last word goes down to a new line, along with any
+// marks that it already has. That's no use if the mark wouldn't fit there either.
+fn Gathered.make_room_for(edit self, mark: Str, now: Time) {
+  line = @open?.line else return
+  if line.continues_with(mark) { return }
+  start = line.words.find_last_where(word => not is_mark(word.text)) else return
+  lower = Line { words: line.words[start..] }
+  if not lower.continues_with(mark) { return }
+
+  @closed.push(Line { words: line.words[..start] })
+  @open = OpenLine { line: lower, opened_at: now, edited_at: now }
 }
 
 fn Gathered.close(edit self) {

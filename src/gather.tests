@@ -61,3 +61,31 @@ test "a mark never changes a line that has closed" {
   full = "x".repeat(32)
   expect lines_after([(0, "{full}y .")]) == ([full, "y"], ".")
 }
+
+test "a mark that doesn't fit takes the last word and its marks down to a new line" {
+  word = "é".repeat(28)
+  expect lines_after([(0, "{word} a bc"), (1, ".")]) == (["{word} a"], "bc.")
+  expect lines_after([(0, "{word} abc . d")]) == ([word], "abc. d")
+  expect lines_after([(0, "{word} a ? !"), (1, "! !")]) == ([word], "a?!!!")
+  expect lines_after([(0, "ab {word} ....")]) == (["ab"], "{word}....")
+  expect lines_after([(0, "? {word} ,,,")]) == (["?"], "{word},,,")
+}
+
+test "a mark starts a line by itself only if no line could hold it with its word" {
+  word = "é".repeat(28)
+  dots = ".".repeat(32)
+  expect lines_after([(0, "ab {word} .....")]) == (["ab {word}"], ".....")
+  expect lines_after([(0, "ab {word} ? ....")]) == (["ab {word}?"], "....")
+  expect lines_after([(0, "{word}abcd . ?")]) == (["{word}abcd"], ".?")
+  expect lines_after([(0, "{dots} ?")]) == ([dots], "?")
+  expect lines_after([(0, "a b {dots}.")]) == (["a b", dots, "."], none)
+}
+
+test "a word that goes down with a mark takes its time along, and starts a new three seconds" {
+  first = gather(none, "x".repeat(30), 500, now: 0)
+  second = gather(first.open, "a", 9000, now: 900)
+  third = gather(second.open, ".", 700, now: 1800)
+  expect third.closed.map(line => line.time()) == [500]
+  expect third.open?.line.time() == 9000
+  expect third.open?.opened_at == 1800
+}

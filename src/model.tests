@@ -83,9 +83,17 @@ fn Model.add(edit self, word: Str, time: Int) {
   }
 
   typed = Typed { text: word, time }
-  if word.starts_with(">>") or spell(@open + [typed]).char_count() > 32 { @close() }
+  var moving: List<Typed> = [typed]
+  if word.starts_with(">>") or spell(@open + moving).char_count() > 32 {
+    // A mark takes along all that it's joined to, if they fit on one line.
+    var staying = copy @open
+    while moving[0].is_mark() and staying.pop() is some(last) { moving.insert(0, last) }
+    if spell(moving).char_count() <= 32 { @open = staying } else { moving = [typed] }
+    @close()
+  }
+
   if @open.is_empty() { @opened_at = @now }
-  @open.push(typed)
+  @open.append(moving)
 }
 
 pub fn Model.undo(edit self, peer: Str) {

@@ -527,6 +527,19 @@ test "a line that's corrected until a wait ends closes as the model says" (typed
   )
 }
 
+// A word of this size is followed by some marks, and then by any stroke.
+type Marks = List<MarkSize> where 1 <= it.size <= 3
+type Sentences = List<(Gap, LongSize, Marks, Stroke)> where it.size <= 8
+
+// The other programs seldom send a mark just as a line fills.
+test "marks at the end of a full line air as the model says" (sentences: Sentences) {
+  _ = check_against_model(sentences.map(((gap, size, marks, last)) => {
+    var strokes: List<(Gap, Stroke)> = [(gap, :words(:near(0), :short, :long(size)))]
+    for count in marks { strokes.push((gap, :word(:near(500), :mark(count)))) }
+    (Pause(0), Deed.strokes_in_turn(strokes + [(gap, last)]))
+  }))
+}
+
 test "words are accepted and refused at the edge of a full backlog, as the model says" (
   strokes: Strokes,
 ) {
@@ -895,4 +908,30 @@ test "other punctuation keeps its space, and so does any in a cue" {
 
   expect run.replies("ann") == oks(2)
   expect aired_cues() == ["CUE 1200 2200 Up .5 - or 2 %.", "CUE 1201 2201 Oui ? Non !"]
+}
+
+test "a mark at the end of a full line airs with its word, and UNDO takes back just the mark" {
+  run = in_studio([
+    says("ann", 1000, "WORDS 0 And what else can you tell us of"),
+    says("ann", 1200, "WORDS 0 ."),
+    says("ann", 1400, "UNDO"),
+    says("ann", 1600, "WORDS 0 ?"),
+  ])
+
+  expect run.replies("ann") == oks(4)
+  expect aired_cues() == ["CUE 1200 2940 And what else can you tell us", "CUE 2600 3600 of?"]
+}
+
+test "in a full backlog, a mark that fits is accepted, and one that needs a line changes nothing" {
+  run = in_studio(
+    List.filled(127, says("ann", 500, "CUE 20000 x")) + [
+      says("ann", 1000, "WORDS 0 And what else can you tell them"),
+      says("ann", 1100, "WORDS 0 ? !"),
+      says("ann", 1200, "WORDS 0 ?"),
+      says("ann", 1300, "WORDS 0 !"),
+    ]
+  )
+
+  expect run.replies("ann") == oks(128) + ["ERROR backlog_full", "OK", "ERROR backlog_full"]
+  expect aired_text() == List.filled(127, Text("x")) + ["And what else can you tell them?"]
 }

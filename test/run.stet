@@ -105,6 +105,19 @@ fn check_words(port: net.Port) {
   ann.check_reply("BREAK", "OK")
 }
 
+// Joins marks by the real clock, and then fills the backlog with as many as a command can hold.
+fn check_marks(port: net.Port) {
+  var ann = join(port, "WRITER ann"), encoder = join(port, "ENCODER")
+  ann.check_reply("TAKEOVER", "OK")
+  ann.send("WORDS 0 Well , what else can you tell us\nWORDS 0 ? !\nUNDO")
+  for _ in 0..3 { ann.check_reply("", "OK") }
+  check_cues(edit encoder, ["Well, what else can you tell", "us?"])
+
+  longest = "WORDS 30000" + " .".repeat(506)
+  for _ in 0..8 { ann.check_reply(longest, "OK") }
+  ann.check_reply(longest, "ERROR backlog_full")
+}
+
 fn check_cues(edit encoder: Client, wanted: [Str]) {
   var last_start = -1, ends = List<Int>()
   for text in wanted {
@@ -155,6 +168,7 @@ fn main() {
   })
 
   with_relay(port, log: :open, stop_with: :term, () => check_words(port))
+  with_relay(port, log: :open, stop_with: :term, () => check_marks(port))
   with_relay(port, log: :open, stop_with: :int, () => { _ = join(port, "ENCODER") })
   with_relay(port, log: :full, stop_with: :term, () => check_captions_with_full_log(port))
 }
