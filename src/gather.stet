@@ -21,9 +21,16 @@ fn width_of(words: [Word]) -> Int {
   words[0].text.char_count() + words[1..].sum(word => added_width(word.text))
 }
 
-pub type Line { pub readonly words: List<Word> }
-  claim @words.size > 0 and width_of(@words) <= 32
+pub type Line { pub readonly words: List<Word>, width: Int }
+  claim @words.size > 0 and @width == width_of(@words) and @width <= 32
   claim every word in @words { word.text.size > 0 and not word.text.bytes.has(' ') }
+
+fn Line.new(take words: List<Word>) -> Line {
+  proved require words.size > 0 and width_of(words) <= 32
+  proved require every word in words { word.text.size > 0 and not word.text.bytes.has(' ') }
+
+  Line { width: width_of(words), words }
+}
 
 pub fn Line.text(self) -> Text {
   claim result.parts(' ') == texts_of(@words)
@@ -47,7 +54,7 @@ pub fn Line.time(self) -> Time {
 }
 
 fn Line.continues_with(self, word: Str) -> Bool {
-  width_of(@words) + added_width(word) <= line_width and not word.starts_with(new_speaker_mark)
+  @width + added_width(word) <= line_width and not word.starts_with(new_speaker_mark)
 }
 
 // Both times are by the relay's clock.
@@ -71,7 +78,7 @@ pub fn OpenLine.without_last_word(self, now: Time) -> OpenLine? {
 
   kept = @line.words[..@line.words.size - 1]
   if kept.is_empty() { return none }
-  OpenLine { line: Line { words: kept }, opened_at: @opened_at, edited_at: now }
+  OpenLine { line: Line(kept), opened_at: @opened_at, edited_at: now }
 }
 
 pub data Gathered { closed: List<Line>, open: OpenLine? }
@@ -137,17 +144,18 @@ fn Gathered.add(edit self, word: Str, time: Time, now: Time) {
   if is_mark(word) { @make_room_for(word, now) }
   if edit @open is some(open) and open.line.continues_with(word) {
     open.line.words.push(Word { text: word, time })
+    open.line.width += added_width(word)
     open.edited_at = now
     return
   }
 
   @close()
   if word.char_count() <= line_width {
-    line = Line { words: [Word { text: word, time }] }
+    line = Line([Word { text: word, time }])
     @open = OpenLine { line, opened_at: now, edited_at: now }
   } else {
     // No piece stays open, so that part of a word can't be taken back.
-    @closed.append(wrap.cut(word).map(piece => Line { words: [Word { text: piece, time }] }))
+    @closed.append(wrap.cut(word).map(piece => Line([Word { text: piece, time }])))
   }
 }
 
@@ -157,10 +165,10 @@ fn Gathered.make_room_for(edit self, mark: Str, now: Time) {
   line = @open?.line else return
   if line.continues_with(mark) { return }
   start = line.words.find_last_where(word => not is_mark(word.text)) else return
-  lower = Line { words: line.words[start..] }
+  lower = Line(line.words[start..])
   if not lower.continues_with(mark) { return }
 
-  @closed.push(Line { words: line.words[..start] })
+  @closed.push(Line(line.words[..start]))
   @open = OpenLine { line: lower, opened_at: now, edited_at: now }
 }
 
