@@ -19,6 +19,22 @@ pub data Writer { id: Int, name: Text }
 
 pub data PendingLine { writer_name: Text, cue_time: Time, text: Text }
 
+// A mark has no space before it, so a line's text alone doesn't say which words it was made from.
+pub spec data WrittenLine { text: List<u8>, words: List<List<u8>> }
+
+spec fn WrittenLine.shows_its_words(self) -> Bool {
+  @text.parts(' ') == @words or @text == gather.spelled(@words)
+}
+
+spec fn written_cue(lines: [Text]) -> List<WrittenLine> {
+  lines.map(line => WrittenLine { text: line.bytes, words: line.parts(' ') })
+}
+
+spec fn written_line(line: Line) -> WrittenLine {
+  words = gather.texts_of(line.words)
+  WrittenLine { text: gather.spelled(words), words }
+}
+
 pub type Refusal = not_your_turn | too_far_ahead | backlog_full | too_late
 
 pub type Desk {
@@ -26,10 +42,12 @@ pub type Desk {
   pub readonly pending: List<PendingLine> = [],
   pub readonly open_line: OpenLine? = none,  // This has her latest words, and isn't queued yet.
   pub readonly screen: Screen = Screen(),
-  pub readonly accepted: ProofOnly<List<Text>> = proof_only([]),  // every line ever queued
+  pub readonly accepted: ProofOnly<List<WrittenLine>> = proof_only([]),  // every line ever queued
 }
   // Each accepted line has aired once or is still waiting, and their order never changes.
-  claim @accepted == @screen.aired.map(line => line.text) + @pending.map(line => line.text)
+  claim @accepted.map(line => line.text)
+    == @screen.aired.map(line => line.text.bytes) + @pending.map(line => line.text.bytes)
+  claim every line in @accepted { line.shows_its_words() }
 
   claim every line in @pending { line.text.char_count() <= 32 }
   claim every line in @screen.aired { line.text.char_count() <= 32 }
@@ -49,16 +67,16 @@ pub spec fn Desk.waiting(self) -> List<PendingLine> {
 }
 
 // Returns every line that has been queued, and then the open one.
-pub spec fn Desk.written(self) -> List<Text> {
-  if @open_line is some(open) { @accepted + [open.line.text()] } else { @accepted }
+pub spec fn Desk.written(self) -> List<WrittenLine> {
+  if @open_line is some(open) { @accepted + [written_line(open.line)] } else { @accepted }
 }
 
-// Returns every word that has been accepted, and hasn't been taken back.
-pub spec fn Desk.words(self) -> List<List<u8>> { wrap.words_on(@written()) }
+// Returns every word and mark that has been accepted, and hasn't been taken back.
+pub spec fn Desk.words(self) -> List<List<u8>> { @written().flat_map(line => line.words) }
 
 fn pending_line(writer_name: Str, line: Line) -> PendingLine {
   claim every word in line.words { word.time <= result.cue_time }
-  claim result.text.parts(' ') == gather.texts_of(line.words)
+  claim result.text.bytes == gather.spelled(gather.texts_of(line.words))
 
   PendingLine { writer_name, cue_time: line.time(), text: line.text() }
 }
@@ -121,9 +139,8 @@ fn Desk.close_line(edit self) {
   claim @has_closed_line_of(old self) and @turn == old @turn
 
   if @turn is some(writer) and @open_line.take() is some(open) {
-    line = pending_line(writer.name, open.line)
-    @accepted = proof_only(@accepted + [line.text])
-    @pending.push(line)
+    @accepted = proof_only(@accepted + [written_line(open.line)])
+    @pending.push(pending_line(writer.name, open.line))
   }
 }
 
@@ -156,9 +173,10 @@ pub fn Desk.submit(edit self, writer: Writer, cue_time: Time, text: Str, now: Ti
   claim succeeds == (old self).accepts(writer.id, cue_time, text, now)
   claim if fails { identical(self, old self) }
   claim if succeeds {
-    @accepted == (old self).written() + wrap.wrap(text)
+    @accepted == (old self).written() + written_cue(wrap.wrap(text))
       and @pending == (old self).waiting() + lines_of_cue(writer.name, cue_time, text)
       and @open_line is none
+      and @words() == (old self).words() + text.word_list().flat_map(word => wrap.pieces_of(word))
   }
 
   claim @turn == old @turn and identical(@screen, old @screen)
@@ -168,7 +186,8 @@ pub fn Desk.submit(edit self, writer: Writer, cue_time: Time, text: Str, now: Ti
   if @waiting_count() + lines.size > max_pending_lines { fail Refusal.backlog_full }
 
   @close_line()
-  @accepted = proof_only(@accepted + lines)
+  proof words_of_cue(lines)
+  @accepted = proof_only(@accepted + written_cue(lines))
   @pending.append(lines.map(line => PendingLine { writer_name: writer.name, cue_time, text: line }))
 }
 
@@ -207,8 +226,8 @@ pub fn Desk.add_words(edit self, writer: Writer, time: Time, text: Str, now: Tim
   if @pending.size + gathered.line_count() > max_pending_lines { fail Refusal.backlog_full }
 
   lines = gathered.closed.map(line => pending_line(writer.name, line))
-  proof words_on_lines(lines.map(line => line.text), gathered.closed)
-  @accepted = proof_only(@accepted + lines.map(line => line.text))
+  proof words_on_lines(gathered.closed)
+  @accepted = proof_only(@accepted + gathered.closed.map(line => written_line(line)))
   @pending.append(lines)
   @open_line = gathered.open
   proof words_with_open_line(old self)
@@ -291,17 +310,20 @@ pub fn Desk.air(edit self, now: Time) -> AiredLine? {
 
 proof fn words_with_open_line(desk: Desk) {
   claim desk.words()
-    == wrap.words_on(desk.accepted) + gather.texts_of(gather.words_in(desk.open_line))
+    == desk.accepted.flat_map(line => line.words) + gather.texts_of(gather.words_in(desk.open_line))
 }
 
-proof fn words_on_lines(texts: [Text], lines: [Line]) {
+proof fn words_of_cue(lines: [Text]) {
   decreases lines.size
-  require texts.size == lines.size
-  require every at in 0..lines.size { texts[at].parts(' ') == gather.texts_of(lines[at].words) }
-  claim wrap.words_on(texts) == gather.texts_of(lines.flat_map(line => line.words))
+  claim written_cue(lines).flat_map(line => line.words) == wrap.words_on(lines)
 
-  if lines.size > 0 {
-    last = lines.size - 1
-    words_on_lines(texts[..last], lines[..last])
-  }
+  if lines.size > 0 { words_of_cue(lines[..lines.size - 1]) }
+}
+
+proof fn words_on_lines(lines: [Line]) {
+  decreases lines.size
+  claim lines.map(line => written_line(line)).flat_map(line => line.words)
+    == gather.texts_of(lines.flat_map(line => line.words))
+
+  if lines.size > 0 { words_on_lines(lines[..lines.size - 1]) }
 }

@@ -10,15 +10,32 @@ const new_speaker_mark = ">>"
 // a word of its own, and is only joined to the one before it in the line's text.
 pub data Word { text: Text, time: Time }
 
-fn is_mark(word: Str) -> Bool { word.bytes.all(c => c is '.' | ',' | '?' | '!' | ':' | ';') }
+fn is_mark(word: Str) -> Bool {
+  claim result == is_punctuation(word)
+
+  word.bytes.all(c => c is '.' | ',' | '?' | '!' | ':' | ';')
+}
+
+spec fn is_punctuation(word: [u8]) -> Bool {
+  every c in word { ".,?!:;".bytes.has(c) }
+}
+
+// Returns how these words read on a line. Each but the first has one space before it, unless it's a
+// mark.
+pub spec fn spelled(words: [List<u8>]) -> List<u8> {
+  decreases words.size
+
+  last = words.last() else return []
+  earlier = spelled(words[..words.size - 1])
+  if words.size == 1 or is_punctuation(last) { earlier + last } else { earlier + [' '] + last }
+}
 
 // Returns how many characters a word adds to a line that already has one.
 fn added_width(word: Str) -> Int { word.char_count() + Int(not is_mark(word)) }
 
-fn width_of(words: [Word]) -> Int {
-  proved require words.size > 0
-
-  words[0].text.char_count() + words[1..].sum(word => added_width(word.text))
+spec fn width_of(words: [Word]) -> Int {
+  if words.is_empty() { return 0 }
+  words.sum(word => word.text.char_count()) + words[1..].count(word => not is_mark(word.text))
 }
 
 pub type Line { pub readonly words: List<Word>, width: Int }
@@ -28,16 +45,22 @@ pub type Line { pub readonly words: List<Word>, width: Int }
 fn Line.new(take words: List<Word>) -> Line {
   proved require words.size > 0 and width_of(words) <= 32
   proved require every word in words { word.text.size > 0 and not word.text.bytes.has(' ') }
+  claim result.words == old words
 
-  Line { width: width_of(words), words }
+  chars = words.sum(word => word.text.char_count())
+  spaces = words[1..].count(word => not is_mark(word.text))
+  Line { words, width: chars + spaces }
 }
 
 pub fn Line.text(self) -> Text {
-  claim result.parts(' ') == texts_of(@words)
+  claim result.bytes == spelled(texts_of(@words))
   claim result.char_count() <= 32
 
   var text = ""
   for at, word in @words {
+    invariant text.bytes == spelled(texts_of(@words[..at]))
+    invariant text.char_count() == width_of(@words[..at])
+
     if at > 0 and not is_mark(word.text) { text.push(' ') }
     text.add(word.text)
   }
@@ -155,13 +178,17 @@ fn Gathered.add(edit self, word: Str, time: Time, now: Time) {
     @open = OpenLine { line, opened_at: now, edited_at: now }
   } else {
     // No piece stays open, so that part of a word can't be taken back.
-    @closed.append(wrap.cut(word).map(piece => Line([Word { text: piece, time }])))
+    pieces = wrap.cut(word).map(piece => Line([Word { text: piece, time }]))
+    prove every each in pieces.flat_map(line => line.words) { each.time == time }
+    @closed.append(pieces)
   }
 }
 
 // If the open line has no room for this mark, its last word goes down to a new line, along with any
 // marks that it already has. That's no use if the mark wouldn't fit there either.
 fn Gathered.make_room_for(edit self, mark: Str, now: Time) {
+  claim @words() == (old self).words()
+
   line = @open?.line else return
   if line.continues_with(mark) { return }
   start = line.words.find_last_where(word => not is_mark(word.text)) else return
