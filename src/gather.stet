@@ -121,6 +121,33 @@ spec fn grew_at(time: Time, earlier: [Word], later: [Word]) -> Bool {
   earlier.is_prefix_of(later) and every at in earlier.size..later.size { later[at].time == time }
 }
 
+spec fn Gathered.lines(self) -> List<Line> {
+  if @open is some(open) { @closed + [open.line] } else { @closed }
+}
+
+// Returns how many characters follow the last space on a line of these words.
+spec fn last_run_width(words: [Word]) -> Int {
+  decreases words.size
+
+  last = words.last() else return 0
+  joined_to = if is_punctuation(last.text) { last_run_width(words[..words.size - 1]) } else { 0 }
+  joined_to + last.text.char_count()
+}
+
+// This is true if `lower` begins with a mark that could have shared a line with what it belongs to.
+spec fn strands_mark(upper: [Word], lower: [Word]) -> Bool {
+  lower.first() is some(word)
+    and is_punctuation(word.text)
+    and last_run_width(upper) + word.text.char_count() <= 32
+}
+
+spec fn Gathered.keeps_marks_joined(self, after_line: Int) -> Bool {
+  lines = @lines()
+  every at in 1..lines.size {
+    at <= after_line or not strands_mark(lines[at - 1].words, lines[at].words)
+  }
+}
+
 pub fn Gathered.line_count(self) -> Int {
   claim result == @closed.size + if @open is none { 0 } else { 1 }
 
@@ -142,6 +169,12 @@ pub fn gather(take open: OpenLine?, text: Str, time: Time, now: Time) -> Gathere
 
   claim if old open is some(was) and was.closes_at() <= now { result.closed.first() == was.line }
 
+  // A mark is only parted from an open line's last word if no line could hold them both.
+  spec expired = Int(old open is some(was) and was.closes_at() <= now)
+  claim if every word in text.word_list() { word.char_count() <= 32 } {
+    result.keeps_marks_joined(after_line: expired)
+  }
+
   var gathered = Gathered { closed: [], open }
   if gathered.open is some(line) and line.closes_at() <= now { gathered.close() }
   for word in text.words() {
@@ -151,6 +184,12 @@ pub fn gather(take open: OpenLine?, text: Str, time: Time, now: Time) -> Gathere
       (gathered.open?.opened_at else now) == ((old open)?.opened_at else now)
     } else {
       (gathered.open?.opened_at else now) == now
+    }
+
+    invariant if every each in text.word_list() { each.char_count() <= 32 } {
+      gathered.keeps_marks_joined(after_line: expired)
+        and (gathered.open is not none or gathered.closed.size <= expired)
+        and every each in _rest.remaining() { each.char_count() <= 32 }
     }
 
     gathered.add(word, time, now)
@@ -163,6 +202,15 @@ fn Gathered.add(edit self, word: Str, time: Time, now: Time) {
   proved require word.size > 0 and not word.bytes.has(' ')
   claim texts_of(@words()) == texts_of((old self).words()) + wrap.pieces_of(word)
   claim grew_at(time, (old self).words(), @words())
+
+  claim if word.char_count() <= 32 {
+    @open is not none and every first: Int {
+      if (old self).keeps_marks_joined(first)
+          and (old @open is not none or old @closed.size <= first) {
+        @keeps_marks_joined(first)
+      }
+    }
+  }
 
   if is_mark(word) { @make_room_for(word, now) }
   if edit @open is some(open) and open.line.continues_with(word) {
@@ -187,11 +235,21 @@ fn Gathered.add(edit self, word: Str, time: Time, now: Time) {
 // If the open line has no room for this mark, its last word goes down to a new line, along with any
 // marks that it already has. That's no use if the mark wouldn't fit there either.
 fn Gathered.make_room_for(edit self, mark: Str, now: Time) {
+  proved require is_punctuation(mark)
   claim @words() == (old self).words()
+  claim (@open is none) == (old @open is none)
+  claim every first: Int {
+    if (old self).keeps_marks_joined(first) { @keeps_marks_joined(first) }
+  }
+
+  claim if @open is some(open) {
+    open.line.continues_with(mark) or last_run_width(open.line.words) + mark.char_count() > 32
+  }
 
   line = @open?.line else return
   if line.continues_with(mark) { return }
-  start = line.words.find_last_where(word => not is_mark(word.text)) else return
+  start = line.words.find_last_where(word => not is_mark(word.text)) else 0
+  proof last_run_starts_at(line.words, start)
   lower = Line(line.words[start..])
   if not lower.continues_with(mark) { return }
 
@@ -203,4 +261,14 @@ fn Gathered.close(edit self) {
   claim @words() == (old self).words()
 
   if @open.take() is some(open) { @closed.push(open.line) }
+}
+
+proof fn last_run_starts_at(words: [Word], start: Int) {
+  decreases words.size
+  require 0 <= start < words.size
+  require start == 0 or not is_punctuation(words[start].text)
+  require every at in start + 1..words.size { is_punctuation(words[at].text) }
+  claim last_run_width(words) == width_of(words[start..])
+
+  if start < words.size - 1 { last_run_starts_at(words[..words.size - 1], start) }
 }
