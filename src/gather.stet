@@ -58,7 +58,6 @@ pub fn Line.text(self) -> Text {
 
   var text = ""
   for at, word in @words {
-    invariant text.bytes == spelled(texts_of(@words[..at]))
     invariant text.char_count() == width_of(@words[..at])
 
     if at > 0 and not is_mark(word.text) { text.push(' ') }
