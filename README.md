@@ -1,6 +1,6 @@
 # Live caption relay
 
-A TCP server that takes timed captions from stenographers, and passes them to a broadcast encoder. It wraps their text, gathers single words into lines, shifts late cues to valid times, and lets one writer take over from another in mid-program.
+A TCP server that takes timed captions from stenographers, and passes them to a broadcast encoder. It wraps their text, gathers single words and their punctuation into lines, shifts late cues to valid times, and lets one writer take over from another in mid-program.
 
     stet build
     tmp/main --listen 127.0.0.1:7000
@@ -24,7 +24,7 @@ A client begins with `WRITER name`, `ENCODER` or `OPERATOR`, and gets `WELCOME t
 | `TAKEOVER` | a writer, including the first | `OK`. It's now this writer's turn, and only her text is accepted |
 | `CUE time text` | the writer whose turn it is | `OK`. The text airs at that time, or as soon afterward as it can |
 | `WORDS time text` | the same writer | `OK`. Each word is added to her open line, which is opened if need be |
-| `UNDO` | the same writer | `OK`. The open line's last word is removed, and never airs. If it was the only one, no line is left open |
+| `UNDO` | the same writer | `OK`. The open line's last word or mark is removed, and never airs. If it was the only one, no line is left open |
 | `BREAK` | the same writer | `OK`. The open line closes, if there is one |
 | `STATUS` | anyone | `STATUS clock=2350 live=ann turn=bob pending=3 encoders=1`, where `pending` counts lines, including an open one |
 
@@ -53,7 +53,7 @@ A refused command changes nothing.
 
 ### Writing word by word
 Each cue gets lines of its own, so send single words by `WORDS`. They're gathered in an open line, which can be corrected, and doesn't air until it closes. That happens at the first of these:
-- The next word would take it past 32 characters, or begins with `>>`, which marks a new speaker. That word opens the next line.
+- The next word would take it past 32 characters, or begins with `>>`, which marks a new speaker. That word opens the next line. A mark brings its word along, as described below.
 - A second has passed since the last accepted `WORDS` or `UNDO`, or 3 seconds since the line was opened. Both waits go by the relay's clock, and a command that arrives just as one ends finds the line closed.
 - The writer sends `BREAK`, or a `CUE` that's accepted, whose lines come after it.
 - Another writer takes over, or she disconnects.
@@ -68,6 +68,21 @@ A closed line airs as a one-line cue would, and its time is the latest that was 
 | 1700 | `WORDS 0 >> Thanks` | >> Thanks | `CUE 1700 2700 The catalog` |
 | 2700 | | | `CUE 2700 3700 >> Thanks` |
 
+### Punctuation
+A **mark** is a word in `WORDS` that's made only of the characters `.` `,` `?` `!` `:` and `;`, such as `,` or `?!` or `...`. A word with any other character, such as `.5` or `-`, isn't one, and nothing in a `CUE` is.
+
+A mark goes straight after whatever is last in the open line, with no space, so `WORDS 0 Well ... why ? !` airs as `Well... why?!` In other ways it's a word. It has its own time, it restarts the one-second wait, and one `UNDO` takes back just that mark. With no line open, it opens one, and it never changes a line that has closed.
+
+If the open line has no room for a mark, its last word and any marks after that go down to a new line with it, and the rest closes. They stay there even if the mark is taken back. A line never has over 32 characters, so if they wouldn't fit on the new line either, the mark starts it by itself. A mark of over 32 characters is cut like any long word.
+
+| At | The writer sends | The open line | The encoder gets |
+|-|-|-|-|
+| 1000 | `WORDS 0 And what else can you tell us of` | And what else can you tell us of | |
+| 1200 | `WORDS 0 .` | of. | `CUE 1200 2940 And what else can you tell us` |
+| 1400 | `UNDO` | of | |
+| 1600 | `WORDS 0 ?` | of? | |
+| 2600 | | | `CUE 2600 3600 of?` |
+
 ## What's proved
 **The screen**
 - Each line that airs starts later than the one before it, whoever wrote them, and no more than two are ever shown at once.
@@ -79,10 +94,12 @@ A closed line airs as a one-line cue would, and its time is the latest that was 
 - Wrapping gives lines of at most 32 characters. Only a word that's longer than a line is split, and it loses nothing. Any space ends a word, except a no-break or zero-width one.
 - Accepted lines leave the queue only by airing, once each and in order. So at a handoff no cue is cut in two, and the outgoing writer's text comes first.
 
-**Word by word**
+**Word by word,** where a mark counts as a word
 - `WORDS` is accepted exactly when it's its writer's turn, it isn't too far ahead, and the lines that it makes fit in the backlog. Then she gets `OK`, and all her words follow those already accepted, in order. Otherwise she gets an error.
 - `UNDO` gets `OK` exactly when it's her turn, a line is open and neither wait has ended. It removes that line's last word and no other. Nothing but `CUE`, `WORDS` and `UNDO` adds or removes a word, and a command that doesn't get `OK` leaves the text, the turn and both waits as they were.
 - A closed line has at most 32 characters, and is queued under its writer's name, with the latest time of the words still in it. So the rules above hold for it, and no word airs early.
+- A gathered line's text is exactly its words, with no space before a mark or at the start, and one before every other word.
+- A mark that's sent while a line is open is on the same line as what came before it, unless a word and its marks would be over 32 characters. That's proved of any `WORDS` that has no word of over 32 characters.
 - No line stays open past `BREAK`, an accepted cue or the end of its writer's turn. Whenever the relay looks at what's due, it closes the line exactly if a wait has ended, and neither adding a word to a line nor removing one restarts its 3 seconds.
 - At most 128 lines are waiting, counting an open one.
 
@@ -102,10 +119,11 @@ The proofs begin at a whole line from a client, and end when a message is passed
 - That a writer's or an operator's greeting is accepted, and that `TAKEOVER` and a bad line each get a reply.
 - How messages are spelled, which error a bad line or a refused command gets, the clock and the counts in `STATUS`, and that `LIVE` isn't repeated.
 - That a line is filled with as many words as fit, and just how long it stays up.
+- That a word only goes down with a mark when the line has no room, and that marks stay with their words in a `WORDS` that also has a word of over 32 characters.
 - That `>>` starts a new line, that all the pieces of a long word close at once, and that `WORDS` restarts the one-second wait.
 - The timeouts, the limits on connections and names, that neither a client who stops reading nor a full log holds anyone up, and shutdown.
 
-Scripted and generated handoffs run on a simulated network, where the first rule above is checked at every step against what an encoder receives. In some, writers send cues and words and take words back, clients come and go, and all that each client hears has to match a plain model (src/model.tests) to the millisecond. test/run.stet runs a handoff on the built relay with all its connections in use, and fills its backlog with the longest `WORDS`.
+Scripted and generated handoffs run on a simulated network, where the first rule above is checked at every step against what an encoder receives. In some, writers send cues, words and marks and take them back, clients come and go, and all that each client hears has to match a plain model (src/model.tests) to the millisecond. test/run.stet runs a handoff on the built relay with all its connections in use, and fills its backlog with the longest `WORDS`, both of words and of marks.
 
 ## What's checked at run time
 The server panics if its clock is out of range, if a connection that it has accepted doesn't fit, if data comes from one that it doesn't know, or if a gathered line has no words, which the proofs rule out.

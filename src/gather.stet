@@ -140,6 +140,7 @@ spec fn strands_mark(upper: [Word], lower: [Word]) -> Bool {
     and last_run_width(upper) + word.text.char_count() <= 32
 }
 
+// Lines count from 0, so with an `after_line` of 1, the second line may begin with any mark.
 spec fn Gathered.keeps_marks_joined(self, after_line: Int) -> Bool {
   lines = @lines()
   every at in 1..lines.size {
