@@ -123,7 +123,7 @@ The proofs begin at a whole line from a client, and end when a message is passed
 - That `>>` starts a new line, that all the pieces of a long word close at once, and that `WORDS` restarts the one-second wait.
 - The timeouts, the limits on connections and names, that neither a client who stops reading nor a full log holds anyone up, and shutdown.
 
-Scripted and generated handoffs run on a simulated network, where the first rule above is checked at every step against what an encoder receives. In some, writers send cues, words and marks and take them back, clients come and go, and all that each client hears has to match a plain model (src/model.tests) to the millisecond. test/run.stet runs a handoff on the built relay with all its connections in use, and fills its backlog with the longest `WORDS`, both of words and of marks.
+Scripted and generated handoffs run on a simulated network, where the first rule above is checked at every step against what an encoder receives. In some, writers send cues, words and marks and use `UNDO`, clients come and go, and all that each client hears has to match a plain model (src/model.tests) to the millisecond. test/run.stet runs a handoff on the built relay with all its connections in use, and fills its backlog with the longest `WORDS`, both of words and of marks.
 
 ## What's checked at run time
 The server panics if its clock is out of range, if a connection that it has accepted doesn't fit, if data comes from one that it doesn't know, or if a gathered line has no words, which the proofs rule out.
