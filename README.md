@@ -86,10 +86,10 @@ If the open line has no room for a mark, its last word and any marks after that 
 ## What's proved
 **The screen**
 - Each line that airs starts later than the one before it, whoever wrote them, and no more than two are ever shown at once.
-- Retiming gives a time after every line that has aired, and never before the cue's own time or the present. Beyond that, a line only waits while two others are shown.
+- A line never airs before its own time, or in the past. Once that time has come and the lines ahead of it have aired, it only waits for room on the screen, or for a millisecond so that no two start together.
 
 **The text**
-- A line is read as `CUE` or `WORDS` exactly when it's that word, a time and some printable words. No text or name that's accepted has a control character or a direction mark.
+- A client's message is read as `CUE` or `WORDS` exactly when it's that word, a time and some printable words. No text or name that's accepted has a control character or a direction mark.
 - A cue is accepted exactly when it's its writer's turn, it isn't too far ahead, and it fits in the backlog. Then she gets `OK`, and all the words that she sent are queued in order, after any open line, with her name and her time. Otherwise she gets an error.
 - Wrapping gives lines of at most 32 characters. Only a word that's longer than a line is split, and it loses nothing. Any space ends a word, except a no-break or zero-width one.
 - Accepted lines leave the queue only by airing, once each and in order. So at a handoff no cue is cut in two, and the outgoing writer's text comes first.
@@ -97,33 +97,34 @@ If the open line has no room for a mark, its last word and any marks after that 
 **Word by word,** where a mark counts as a word
 - `WORDS` is accepted exactly when it's its writer's turn, it isn't too far ahead, and the lines that it makes fit in the backlog. Then she gets `OK`, and all her words follow those already accepted, in order. Otherwise she gets an error.
 - `UNDO` gets `OK` exactly when it's her turn, a line is open and neither wait has ended. It removes that line's last word and no other. Nothing but `CUE`, `WORDS` and `UNDO` adds or removes a word, and a command that doesn't get `OK` leaves the text, the turn and both waits as they were.
-- A closed line has at most 32 characters, and is queued under its writer's name, with the latest time of the words still in it. So the rules above hold for it, and no word airs early.
+- A gathered line has at most 32 characters. When it closes, it joins the same queue as cues do, and never airs before the time of any word in it. It's only tested that its time isn't later than its words ask for.
 - A gathered line's text is exactly its words, with no space before a mark or at the start, and one before every other word.
-- A mark that's sent while a line is open is on the same line as what came before it, unless a word and its marks would be over 32 characters. That's proved of any `WORDS` that has no word of over 32 characters.
-- No line stays open past `BREAK`, an accepted cue or the end of its writer's turn. Whenever the relay looks at what's due, it closes the line exactly if a wait has ended, and neither adding a word to a line nor removing one restarts its 3 seconds.
+- A mark that's sent while a line is open stays on the same line as what came before it, unless a word and its marks would be over 32 characters. If the same `WORDS` also has a word of over 32 characters, that's only tested.
+- No line stays open past `BREAK`, an accepted cue or the end of its writer's turn. When the relay checks the clock, it closes the line if either wait has ended, and otherwise leaves it open. Adding or removing a word never restarts a line's 3 seconds.
 - At most 128 lines are waiting, counting an open one.
 
 **The clients**
 - Each line that airs is sent once, in order, to every encoder that has greeted the relay and hasn't left, and to nobody else.
-- Any writer's `TAKEOVER` gives her the turn, and nothing else moves it until she leaves. The writer who had it is sent `RELIEVED`, even if they have the same name. Only a connected writer can have the turn.
-- The live writer is the author of the next line to air, or if none is waiting, whoever has the turn. `STATUS` names her, and whose turn it is.
-- Whenever the relay looks at what's due, it airs the next line if it may. After that, the last `LIVE` that each writer and operator was sent names the live writer.
+- Any writer's `TAKEOVER` gives her the turn, and she keeps it until another takes over or she leaves. The writer who had it is sent `RELIEVED`, even if they have the same name. Only a connected writer can have the turn.
+- The live writer is the author of the next line to air, or if none is waiting, whoever has the turn. `STATUS` names her, and whose turn it is. For a line gathered from `WORDS`, it's only tested that it carries the right name.
+- When the relay checks the clock, it airs the next line if that's due. After that, the last `LIVE` that each writer and operator was sent names the live writer.
 - The relay's messages are passed to their clients' connections once each and in order. A connection with no room for one is dropped, so it never skips a message.
 
 No index or sum in the relay's own code can fail, apart from its count of connections.
 
 ## What's only tested
-The proofs begin at a whole line from a client, and end when a message is passed to `conns`, which writes to the sockets. They take the time as given. So these are only tested:
+The proofs begin at a whole line from a client, and end when a message is passed to `conns`, which writes to the sockets. They take the time as given. Besides the gaps named above, these are only tested:
 - Cutting a connection's bytes into lines, matching them to a client, and noticing that it has left.
-- Reading the clock, waking when a line is due to air or to close, looking at what's due after each event, and writing a line at once while many clients keep the relay busy.
+- Reading the clock, checking it after each event and whenever a line is due to air or to close, and writing a line at once while many clients keep the relay busy.
 - That a writer's or an operator's greeting is accepted, and that `TAKEOVER` and a bad line each get a reply.
+- That a client who has greeted the relay stays connected, even after a bad line.
 - How messages are spelled, which error a bad line or a refused command gets, the clock and the counts in `STATUS`, and that `LIVE` isn't repeated.
 - That a line is filled with as many words as fit, and just how long it stays up.
-- That a word only goes down with a mark when the line has no room, and that marks stay with their words in a `WORDS` that also has a word of over 32 characters.
+- That a word only goes down with a mark when the line has no room.
 - That `>>` starts a new line, that all the pieces of a long word close at once, and that `WORDS` restarts the one-second wait.
 - The timeouts, the limits on connections and names, that neither a client who stops reading nor a full log holds anyone up, and shutdown.
 
 Scripted and generated handoffs run on a simulated network, where the first rule above is checked at every step against what an encoder receives. In some, writers send cues, words and marks and use `UNDO`, clients come and go, and all that each client hears has to match a plain model (src/model.tests) to the millisecond. test/run.stet runs a handoff on the built relay with all its connections in use, and fills its backlog with the longest `WORDS`, both of words and of marks.
 
 ## What's checked at run time
-The server panics if its clock is out of range, if a connection that it has accepted doesn't fit, if data comes from one that it doesn't know, or if a gathered line has no words, which the proofs rule out.
+The server panics if its clock is out of range, if a connection that it has accepted doesn't fit, or if data comes from one that it doesn't know. It also checks that a gathered line has a word, though that's proved.
