@@ -26,3 +26,21 @@ Three slips were planted in a scratch copy. Each left all 176 claims proved, and
 - A gathered line was queued under just the first letter of its writer's name, which `LIVE` and `STATUS` would then give. The claims share `pending_line` with the code, and its own claims don't mention the name.
 - A gathered line's time was raised to at least 600,000, which holds up all captions for a relay's first ten minutes. The claims of `pending_line` only rule out a time that's too early.
 - A bad line closed a greeted client's connection. No claim says when the relay may hang up.
+
+## 2027-01-07, second review, at 2a0bb14
+**No bug found.** The review above covered marks and gathered text, so this one looked mostly at sockets, timing and the process.
+
+### What was tried, on the built relay
+- 6,390 lines of 8 to 140,000 bytes, with LF or CRLF, split at random around their endings and the 1,024-byte limit. Each got the right reply, or none if it was blank. A line of 1,000 MiB got one error, and left memory at 2 MB.
+- A minute of about 53,000 attempts to connect, up to 400 at once, by clients that flooded, stopped reading, half-closed or reset. All 120 queued lines aired in order, each arrived within 6 ms of its start, and no descriptor leaked.
+- 4 million commands and 25,000 short turns, after which memory was still 2 MB. The relay used no measurable CPU while it waited, even with every connection in use.
+- Writers who close or reset without reading, TCP urgent data, an HTTP request, and an encoder that keeps asking for `STATUS`. A stuck client was dropped after 30 seconds, whether or not the relay was busy. A cue that was 30 seconds ahead aired 28 ms after its time.
+- Good and bad `--listen` addresses, IPv6, a second relay on the same port, an immediate restart, other signals, and the shell example in README.md.
+
+### For the owner to decide
+All were seen, and the worst come first. The eight questions above are still open.
+
+1. **A relay that's busy or paused can swap two writers' commands.** With 40 other clients flooding, ann sent `CUE 0 last words`, and bob sent `TAKEOVER` 50 ms later. Her cue got `not_your_turn`. When she sent `TAKEOVER` 50 ms before he did, she ended with the turn. Each happened in 10 tries of 10, and in none with 0, 5 or 240 flooding. With the process paused, half a second's lead was lost too, if bob had connected first. Both writers are told, and NOTES.md allows a command to wait unread. Should "took over last" go by when a command arrives, and not when it's read?
+2. **Closing the relay's terminal drops accepted text with no trace.** After `CUE 9000 x`, SIGHUP ended the relay at once, without the count of unaired lines that SIGTERM and Ctrl-C log. Under `nohup`'s setting, it carried on. Should SIGHUP be ignored, or stop the relay as they do?
+3. **A name or a cue can be invisible.** `WRITER` followed by a space and U+3000 is welcomed, so `STATUS` shows a blank where the live writer should be. `-` and then U+200B looks like nobody, and `ann`, U+2003 and `turn=bob` looks like a second field. A cue of just U+00A0 or U+200B gets `OK`, and holds one of the two lines for a second. Should they be refused?
+4. **A lone carriage return doesn't end a command.** `CUE 0 one`, CR, `CUE 0 two`, CRLF gets one `OK`, and viewers read `one CUE 0 two`. NOTES.md makes it a space, while README.md says that a control character gets `bad_text`. Should it be refused?
