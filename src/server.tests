@@ -935,3 +935,23 @@ test "in a full backlog, a mark that fits is accepted, and one that needs a line
   expect run.replies("ann") == oks(128) + ["ERROR backlog_full", "OK", "ERROR backlog_full"]
   expect aired_text() == List.filled(127, Text("x")) + ["And what else can you tell them?"]
 }
+
+test "a full stop that comes just after a line's three seconds still joins its word" {
+  run = in_studio(word_by_word("It is a very slow day . Then more", gap_ms: 550))
+  expect run.replies("ann") == oks(9)
+  expect aired_cues() == ["CUE 4850 6170 It is a very slow day.", "CUE 6400 7400 Then more"]
+}
+
+test "marks and UNDO reach a line until just before it has been open for four seconds" {
+  run = in_studio(
+    word_by_word("It is a slow dog", gap_ms: 700) + [
+      says("ann", 4200, "UNDO"),
+      says("ann", 4500, "WORDS 0 ?"),
+      says("ann", 4900, "WORDS 0 !"),
+      says("ann", 5000, "UNDO"),
+    ]
+  )
+
+  expect run.replies("ann") == oks(8) + ["ERROR too_late"]
+  expect aired_cues() == ["CUE 5000 6000 It is a slow?!"]
+}
