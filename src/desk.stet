@@ -145,7 +145,7 @@ fn Desk.close_line(edit self) {
 }
 
 pub spec fn Desk.is_line_due(self, now: Time) -> Bool {
-  @open_line is some(open) and (now >= open.edited_at + 1000 or now >= open.opened_at + 3000)
+  @open_line is some(open) and (now >= open.edited_at + 1000 or now >= open.opened_at + 4000)
 }
 
 pub fn Desk.close_line_if_due(edit self, now: Time) {

@@ -84,7 +84,7 @@ pub data OpenLine { line: Line, opened_at: Time, edited_at: Time }
 
 // From this time on, the line can't be changed.
 pub fn OpenLine.closes_at(self) -> Int {
-  claim result == min(@edited_at + 1000, @opened_at + 3000)
+  claim result == min(@edited_at + 1000, @opened_at + 4000)
 
   min(@edited_at + max_pause_ms, @opened_at + max_open_ms)
 }
@@ -148,6 +148,20 @@ spec fn Gathered.keeps_marks_joined(self, after_line: Int) -> Bool {
   }
 }
 
+spec fn Gathered.waits_for_mark(self, now: Time) -> Bool {
+  if @open is some(open)
+      and open.line.words.last() is some(last)
+      and not is_punctuation(last.text) {
+    open.closes_at() == now + 1000
+  }
+}
+
+// This is true if the first line has nothing but marks beyond the words of `earlier`.
+spec fn Gathered.adds_only_marks_to(self, earlier: Line) -> Bool {
+  @lines().first() is some(line)
+    and every at in earlier.words.size..line.words.size { is_punctuation(line.words[at].text) }
+}
+
 pub fn Gathered.line_count(self) -> Int {
   claim result == @closed.size + if @open is none { 0 } else { 1 }
 
@@ -168,6 +182,14 @@ pub fn gather(take open: OpenLine?, text: Str, time: Time, now: Time) -> Gathere
   }
 
   claim if old open is some(was) and was.closes_at() <= now { result.closed.first() == was.line }
+
+  // After a word, its writer always has a full second in which to send its mark.
+  claim if result.words().size > words_in(old open).size { result.waits_for_mark(now) }
+
+  // A line that has been open for three seconds takes nothing but marks.
+  claim if old open is some(was) and now >= was.opened_at + 3000 {
+    result.adds_only_marks_to(was.line)
+  }
 
   // A mark is only parted from an open line's last word if no line could hold them both.
   spec expired = Int(old open is some(was) and was.closes_at() <= now)

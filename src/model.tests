@@ -84,6 +84,7 @@ fn Model.add(edit self, word: Str, time: Int) {
 
   typed = Typed { text: word, time }
   var moving: List<Typed> = [typed]
+  if @now - @opened_at >= 3000 and not typed.is_mark() { @close() }
   if word.starts_with(">>") or spell(@open + moving).char_count() > 32 {
     // A mark takes along all that it's joined to, if they fit on one line.
     var staying = copy @open
@@ -141,7 +142,7 @@ pub fn Model.status(edit self, peer: Str) {
 pub fn Model.wait(edit self, ms: Int) {
   for _ in 0..ms {
     @now += 1
-    if @now - @touched_at == 1000 or @now - @opened_at == 3000 { @close() }
+    if @now - @touched_at == 1000 or @now - @opened_at == 4000 { @close() }
     if not @waiting.is_empty() { @settle() }
   }
 }

@@ -513,15 +513,20 @@ test "a full backlog airs through a handoff and a change of encoders, as the mod
   expect heard.any((_, lines) => lines.any(line => line.ends_with("ERROR backlog_full")))
 }
 
-// A word is sent with this offset, and none stands for `UNDO`.
-type Corrections = List<(Gap, Offset?)> where it.size <= 30
+type Correction = word(Offset) | mark(Offset) | undo
+type Corrections = List<(Gap, Correction)> where it.size <= 30
 
 // The other programs seldom keep one line open for long.
 test "a line that's corrected until a wait ends closes as the model says" (typed: Corrections) {
   opening: List<(Pause, Deed)> = List.filled(3, (749, Deed.stroke(:ann, :short_word(:near(0)))))
   _ = check_against_model(
-    opening + typed.map(((gap, offset)) => {
-      stroke: Stroke = if offset is some(ms) { :short_word(:near(ms)) } else { :undo }
+    opening + typed.map(((gap, correction)) => {
+      stroke: Stroke = match correction {
+        :word(offset) => :short_word(:near(offset))
+        :mark(offset) => :word(:near(offset), :mark(1))
+        :undo => :undo
+      }
+
       (Pause(gap.ms - 1), Deed.stroke(:ann, stroke))
     })
   )
@@ -954,4 +959,15 @@ test "marks and UNDO reach a line until just before it has been open for four se
 
   expect run.replies("ann") == oks(8) + ["ERROR too_late"]
   expect aired_cues() == ["CUE 5000 6000 It is a slow?!"]
+}
+
+type Pace = Int where 1 <= it <= 999
+type Clauses = List<WordCount> where 1 <= it.size <= 6
+
+test "at any pace without a pause, no line begins with the mark that follows a word" (
+  gap_ms: Pace,
+  clauses: Clauses,
+) {
+  _ = in_studio(word_by_word(clauses.map(words => "so ".repeat(words) + ",").join(" "), gap_ms))
+  expect aired_text().join(" ") == clauses.map(words => "so ".repeat(words).trim() + ",").join(" ")
 }
