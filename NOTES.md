@@ -11,7 +11,7 @@
 5. While the relay runs, every accepted cue and word airs once, whole and in the order it arrived. The one exception is a word for which its own writer's `UNDO` got `OK`, which never airs. So the outgoing writer's text all airs before any of the incoming writer's.
 6. Only the writer who took over last can add cues or words, take a word back or close a line.
 7. A mistyped time can't hold up the captions for over 30 seconds, and a client that stops reading can't hold them up at all.
-8. No line stays open for over 3 seconds, or past the end of its writer's turn. An open line never airs, and holds up nothing that was queued before it.
+8. No line stays open for over 4 seconds, or takes a word other than a mark after 3. None stays open past the end of its writer's turn. An open line never airs, and holds up nothing that was queued before it.
 9. A refused command changes nothing. It closes no line, and restarts no wait.
 10. A mark that's sent while a line is open airs straight after what came before it, with no space between them. The one exception is where a word and its marks would come to over 32 characters, which rule 3 forbids.
 11. One `UNDO` takes back exactly one word or one mark.
@@ -19,9 +19,9 @@
 ## Other rules
 - A line stays up for 60 ms for each character and at least a second, and never leaves before the line above it. A third line waits for room. So at most two lines air each second, and single words should be sent by `WORDS` and not as cues.
 - Cues are never sorted by time, or joined to each other or to other words. One that's out of order airs after those that arrived before it. `>>` doesn't start a new line in a cue.
-- `WORDS` gathers words in an open line. It closes when the next word wouldn't fit or begins with `>>`, a second after the last accepted `WORDS` or `UNDO`, 3 seconds after it was opened, at `BREAK` or an accepted `CUE`, or when its writer's turn ends. Its time is the latest of the words still in it.
+- `WORDS` gathers words in an open line. It closes when the next word wouldn't fit, begins with `>>`, or isn't a mark and comes 3 seconds or more after the line was opened. It also closes a second after the last accepted `WORDS` or `UNDO`, 4 seconds after it was opened, at `BREAK` or an accepted `CUE`, or when its writer's turn ends. Its time is the latest of the words still in it.
 - A mark is a word in `WORDS` that's made only of `.` `,` `?` `!` `:` and `;`. It has no space before it, and that space counts toward neither the line's 32 characters nor how long it stays up. Otherwise it's a word like any other: it has its own time, opens a line if none is open, and never changes one that has closed. A cue has no marks.
-- A word that goes down to a new line with its marks takes its time along, and that line's 3 seconds start then. The new line needs room in the backlog, and the word stays on it even if the mark is taken back.
+- A word that goes down to a new line with its marks takes its time along, and that line's 3 and 4 seconds start then, however old the full one was. The new line needs room in the backlog, and the word stays on it even if the mark is taken back.
 - The pieces of a word or a mark of over 32 characters close at once, so a word or a mark that follows it in `WORDS` starts a new line. In a cue, it can join the last piece.
 - An open line counts as one of the 128 waiting lines, so closing it never fails.
 - A character is a Unicode code point. Runs of ASCII white space, and of other spaces such as em and ideographic ones, become one plain space. A no-break space is part of its word. A word of over 32 characters starts a new line, and is cut every 32 with no hyphen.

@@ -54,7 +54,8 @@ A refused command changes nothing.
 ### Writing word by word
 Each cue gets lines of its own, so send single words by `WORDS`. They're gathered in an open line, which can be corrected, and doesn't air until it closes. That happens at the first of these:
 - The next word would take it past 32 characters, or begins with `>>`, which marks a new speaker. That word opens the next line. A mark brings its word along, as described below.
-- A second has passed since the last accepted `WORDS` or `UNDO`, or 3 seconds since the line was opened. Both waits go by the relay's clock, and a command that arrives just as one ends finds the line closed.
+- The line has been open for 3 seconds, and a word comes that isn't a mark. That word opens the next line. Until then, marks and `UNDO` reach the line as usual.
+- A second has passed since the last accepted `WORDS` or `UNDO`, or 4 seconds since the line was opened. Both waits go by the relay's clock, and a command that arrives just as one ends finds the line closed.
 - The writer sends `BREAK`, or a `CUE` that's accepted, whose lines come after it.
 - Another writer takes over, or she disconnects.
 
@@ -100,7 +101,8 @@ If the open line has no room for a mark, its last word and any marks after that 
 - A gathered line has at most 32 characters. When it closes, it joins the same queue as cues do, and never airs before the time of any word in it. It's only tested that its time isn't later than its words ask for.
 - A gathered line's text is exactly its words, with no space before a mark or at the start, and one before every other word.
 - A mark that's sent while a line is open stays on the same line as what came before it, unless a word and its marks would be over 32 characters. If the same `WORDS` also has a word of over 32 characters, that's only tested.
-- No line stays open past `BREAK`, an accepted cue or the end of its writer's turn. When the relay checks the clock, it closes the line if either wait has ended, and otherwise leaves it open. Adding or removing a word never restarts a line's 3 seconds.
+- No line stays open past `BREAK`, an accepted cue or the end of its writer's turn. When the relay checks the clock, it closes the line if either wait has ended, and otherwise leaves it open. Adding or removing a word never restarts a line's 3 or 4 seconds.
+- A line that has been open for 3 seconds takes nothing but marks. After any other word, the 4-second limit never cuts short the second in which its mark may come.
 - At most 128 lines are waiting, counting an open one.
 
 **The clients**

@@ -3,7 +3,11 @@ import ./program_time { Time }
 import ./wrap { line_width }
 
 const max_pause_ms = 1000
-const max_open_ms = 3000
+const takes_words_for_ms = 3000
+
+// This leaves a whole pause after the line's last word, in which its mark may come.
+const max_open_ms = takes_words_for_ms + max_pause_ms
+
 const new_speaker_mark = ">>"
 
 // A word keeps its own time, so that a mistyped one is taken back along with it. A mark is kept as
@@ -89,6 +93,10 @@ pub fn OpenLine.closes_at(self) -> Int {
   min(@edited_at + max_pause_ms, @opened_at + max_open_ms)
 }
 
+fn OpenLine.takes(self, word: Str, now: Time) -> Bool {
+  @line.continues_with(word) and (now < @opened_at + takes_words_for_ms or is_mark(word))
+}
+
 // Returns none if that was the only word.
 pub fn OpenLine.without_last_word(self, now: Time) -> OpenLine? {
   claim (result is none) == (@line.words.size == 1)
@@ -156,10 +164,10 @@ spec fn Gathered.waits_for_mark(self, now: Time) -> Bool {
   }
 }
 
-// This is true if the first line has nothing but marks beyond the words of `earlier`.
-spec fn Gathered.adds_only_marks_to(self, earlier: Line) -> Bool {
+// This is true if the first line has nothing but marks after this many words.
+spec fn Gathered.has_only_marks_after(self, count: Size) -> Bool {
   @lines().first() is some(line)
-    and every at in earlier.words.size..line.words.size { is_punctuation(line.words[at].text) }
+    and every at in count..line.words.size { is_punctuation(line.words[at].text) }
 }
 
 pub fn Gathered.line_count(self) -> Int {
@@ -176,7 +184,7 @@ pub fn gather(take open: OpenLine?, text: Str, time: Time, now: Time) -> Gathere
     == texts_of(words_in(old open)) + text.word_list().flat_map(word => wrap.pieces_of(word))
   claim grew_at(time, words_in(old open), result.words())
 
-  // Adding words never restarts a line's three seconds, or changes one whose wait has ended.
+  // Adding words never restarts a line's age, or changes one whose wait has ended.
   claim if result.open is some(left) {
     left.opened_at == if result.closed.is_empty() { (old open)?.opened_at else now } else { now }
   }
@@ -187,9 +195,8 @@ pub fn gather(take open: OpenLine?, text: Str, time: Time, now: Time) -> Gathere
   claim if result.words().size > words_in(old open).size { result.waits_for_mark(now) }
 
   // A line that has been open for three seconds takes nothing but marks.
-  claim if old open is some(was) and now >= was.opened_at + 3000 {
-    result.adds_only_marks_to(was.line)
-  }
+  spec is_aged = old open is some(was) and now >= was.opened_at + 3000
+  claim if is_aged { result.has_only_marks_after(words_in(old open).size) }
 
   // A mark is only parted from an open line's last word if no line could hold them both.
   spec expired = Int(old open is some(was) and was.closes_at() <= now)
@@ -208,6 +215,7 @@ pub fn gather(take open: OpenLine?, text: Str, time: Time, now: Time) -> Gathere
       (gathered.open?.opened_at else now) == now
     }
 
+    invariant if is_aged { gathered.has_only_marks_after(words_in(old open).size) }
     invariant if every each in text.word_list() { each.char_count() <= 32 } {
       gathered.keeps_marks_joined(after_line: expired)
         and (gathered.open is not none or gathered.closed.size <= expired)
@@ -234,8 +242,14 @@ fn Gathered.add(edit self, word: Str, time: Time, now: Time) {
     }
   }
 
+  claim if old @closed.size > 0 or old @open is some(was) and now >= was.opened_at + 3000 {
+    every count: Size {
+      if (old self).has_only_marks_after(count) { @has_only_marks_after(count) }
+    }
+  }
+
   if is_mark(word) { @make_room_for(word, now) }
-  if edit @open is some(open) and open.line.continues_with(word) {
+  if edit @open is some(open) and open.takes(word, now) {
     open.line.words.push(Word { text: word, time })
     open.line.width += added_width(word)
     open.edited_at = now

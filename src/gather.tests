@@ -34,6 +34,12 @@ test "a word that arrives just as a wait ends finds the line closed" {
     == (["a b c d e"], "f")
 }
 
+test "after three seconds a line takes marks until four, and any other word opens the next" {
+  slow: List<(Time, Str)> = [(0, "a"), (900, "b"), (1800, "c"), (2700, "d")]
+  expect lines_after(slow + [(3000, ". ? e ,")]) == (["a b c d.?"], "e,")
+  expect lines_after(slow + [(3600, "."), (3999, "?"), (4000, "!")]) == (["a b c d.?"], "!")
+}
+
 test "a line has the latest of its own words' times, and its waits go by the relay's clock" {
   first = gather(none, "a", 9000, now: 100)
   second = gather(first.open, "b >> c", 500, now: 200)

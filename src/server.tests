@@ -716,10 +716,10 @@ test "words that are sent one by one air as full lines" {
     == ["CUE 2800 4720 Good evening, and welcome to the", "CUE 4400 5400 news at ten."]
 }
 
-test "a slow writer's line closes three seconds after it opened" {
+test "a slow writer's line is closed by her first word after three seconds" {
   run = in_studio(word_by_word("It is a very slow day", gap_ms: 800))
   expect run.replies("ann") == oks(6)
-  expect aired_cues() == ["CUE 4000 5000 It is a very", "CUE 6000 7000 slow day"]
+  expect aired_cues() == ["CUE 4200 5200 It is a very", "CUE 6000 7000 slow day"]
 }
 
 test "a writer at 180 words a minute doesn't fall behind" {
@@ -829,15 +829,16 @@ test "no part of a word that's longer than a line can be taken back" {
   ]
 }
 
-test "BREAK airs a line at once, and corrections can't hold one open for over three seconds" {
+test "BREAK airs a line at once, and corrections can't hold one open for over four seconds" {
   _ = in_studio([
     says("ann", 1000, "WORDS 0 Now\nBREAK\nWORDS 0 a b c d e"),
     says("ann", 1900, "UNDO"),
     says("ann", 2800, "UNDO"),
     says("ann", 3700, "UNDO"),
+    says("ann", 4600, "UNDO"),
   ])
 
-  expect aired_cues() == ["CUE 1000 2000 Now", "CUE 4000 5000 a b"]
+  expect aired_cues() == ["CUE 1000 2000 Now", "CUE 5000 6000 a"]
 }
 
 test "the example in README.md airs as it says" {
