@@ -972,3 +972,25 @@ test "at any pace without a pause, no line begins with the mark that follows a w
   _ = in_studio(word_by_word(clauses.map(words => "so ".repeat(words) + ",").join(" "), gap_ms))
   expect aired_text().join(" ") == clauses.map(words => "so ".repeat(words).trim() + ",").join(" ")
 }
+
+test "a cut keeps a letter with its accents, in a cue and in words" {
+  run = in_studio([
+    says("ann", 1000, "CUE 0 " + "a".repeat(31) + "e\u{301}x"),
+    says("ann", 5000, "WORDS 0 สวัสดีครับท่านผู้ชมวันนี้มีข่าวที่น่าสนใจมากมาย"),
+  ])
+
+  expect run.replies("ann") == oks(2)
+  expect aired_cues() == [
+    "CUE 1000 2860 " + "a".repeat(31),
+    "CUE 1001 2860 e\u{301}x",
+    "CUE 5000 6860 สวัสดีครับท่านผู้ชมวันนี้มีข่าว",
+    "CUE 5001 6860 ที่น่าสนใจมากมาย",
+  ]
+}
+
+test "a letter with more accents than a line can hold is cut at 32 characters" {
+  run = in_studio([says("ann", 1000, "CUE 0 e" + "\u{301}".repeat(40))])
+  expect run.replies("ann") == oks(1)
+  expect aired_cues()
+    == ["CUE 1000 2920 e" + "\u{301}".repeat(31), "CUE 1001 2920 " + "\u{301}".repeat(9)]
+}
