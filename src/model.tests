@@ -1,5 +1,6 @@
 // A slow, plain relay that's written from README.md and NOTES.md. It works out all that each client
 // should hear, and when. It shares no code with the real one, so that a slip can't change both.
+import unicode
 
 data Member { peer: Text, role: Text, name: Text }
 data Waiting { writer_name: Text, time: Int, text: Text }
@@ -51,7 +52,6 @@ pub fn Model.take_over(edit self, peer: Str) {
   @settle()
 }
 
-// Each of the words has to fit on a line.
 pub fn Model.cue(edit self, peer: Str, time: Int, words: [Text]) {
   lines = fill_lines(words)
   if @refusal(peer, time) is some(reason) { return @tell(peer, "ERROR {reason}") }
@@ -78,7 +78,7 @@ pub fn Model.words(edit self, peer: Str, time: Int, words: [Text]) {
 fn Model.add(edit self, word: Str, time: Int) {
   if word.char_count() > 32 {
     @close()
-    for piece in word.char_list().chunks(32) { @queue(Text.from_chars(piece), time) }
+    for piece in pieces(word) { @queue(piece, time) }
     return
   }
 
@@ -191,7 +191,9 @@ fn spell(words: [Typed]) -> Text {
 fn fill_lines(words: [Text]) -> List<Text> {
   var lines = List<Text>()
   for word in words {
-    if lines.last() is some(last) and "{last} {word}".char_count() <= 32 {
+    if word.char_count() > 32 {
+      lines.append(pieces(word))
+    } else if lines.last() is some(last) and "{last} {word}".char_count() <= 32 {
       lines[lines.size - 1] += " {word}"
     } else {
       lines.push(word)
@@ -199,4 +201,19 @@ fn fill_lines(words: [Text]) -> List<Text> {
   }
 
   lines
+}
+
+fn pieces(word: Str) -> List<Text> {
+  var rest = word.char_list(), done = List<Text>()
+  while rest.size > 32 {
+    var size = 32
+    for place in 1..=32 {
+      if not unicode.category(rest[place]).label.starts_with("M") { size = place }
+    }
+
+    done.push(Text.from_chars(rest[..size]))
+    rest.remove_range(0, size)
+  }
+
+  done + [Text.from_chars(rest)]
 }

@@ -476,21 +476,31 @@ fn Rehearsal.perform(edit self, deed: Deed) {
   }
 }
 
-// Seats everyone, gives ann the turn, and does the deeds. Returns what each client heard.
-fn check_against_model(deeds: [(Pause, Deed)]) -> Map<Text, List<Text>> {
+// Seats everyone, and gives ann the turn.
+fn Rehearsal.new() -> Rehearsal {
   var rehearsal = Rehearsal {}
   rehearsal.join("screen", "ENCODER")
   for seat in Seat.all { _ = rehearsal.peer_at(seat) }
   rehearsal.perform(:take_over(:ann))
+  rehearsal
+}
+
+// Runs the scripts on the real relay. Returns what each client heard, which the model has to match.
+fn Rehearsal.check(edit self) -> Map<Text, List<Text>> {
+  @model.wait_until_all_aired()
+  heard = transcripts(20m, @scripts).heard
+  for peer, lines in @model.heard { expect (peer, heard.get(peer)) == (peer, some(lines)) }
+  heard
+}
+
+fn check_against_model(deeds: [(Pause, Deed)]) -> Map<Text, List<Text>> {
+  var rehearsal = Rehearsal()
   for (pause, deed) in deeds {
     rehearsal.model.wait(pause + 1)
     rehearsal.perform(deed)
   }
 
-  rehearsal.model.wait_until_all_aired()
-  heard = transcripts(20m, rehearsal.scripts).heard
-  for peer, lines in rehearsal.model.heard { expect (peer, heard.get(peer)) == (peer, some(lines)) }
-  heard
+  rehearsal.check()
 }
 
 test "every client hears just what the model says, at the same millisecond" (deeds: Deeds) {
@@ -543,6 +553,40 @@ test "marks at the end of a full line air as the model says" (sentences: Sentenc
     for count in marks { strokes.push((gap, :word(:near(500), :mark(count)))) }
     (Pause(0), Deed.strokes_in_turn(strokes + [(gap, last)]))
   }))
+}
+
+// These are of categories Mn, Mc and Me, and take two, three or four bytes.
+table Accent | text: Str {
+  acute      | "\u{301}"
+  thai_tone  | "\u{e48}"
+  hindi_aa   | "\u{93e}"
+  keycap     | "\u{20e3}"
+  brahmi_aa  | "\u{11038}"
+}
+
+// Some letters are followed by some accents. Either may be enough to fill a line.
+type RunSize = Int where 0 <= it <= 36
+type Runs = List<(RunSize, RunSize, Accent)> where it.size <= 3
+
+fn accented_word(runs: Runs) -> Text {
+  parts =
+    runs.map(((letters, accents, accent)) => "ก".repeat(letters) + accent.text.repeat(accents))
+  "e" + parts.join("")
+}
+
+test "a word of letters and accents is cut as the model says, between two other words" (
+  runs: Runs,
+) {
+  words: List<Text> = ["a", accented_word(runs), "b"]
+  var rehearsal = Rehearsal()
+  peer = rehearsal.peer_at(:ann)
+  rehearsal.model.wait(1)
+  rehearsal.say(peer, "CUE 0 {words.join(" ")}")
+  rehearsal.model.cue(peer, 0, words)
+  rehearsal.model.wait(1)
+  rehearsal.say(peer, "WORDS 0 {words.join(" ")}")
+  rehearsal.model.words(peer, 0, words)
+  _ = rehearsal.check()
 }
 
 test "words are accepted and refused at the edge of a full backlog, as the model says" (

@@ -1,4 +1,5 @@
 // Splits a cue's text into lines that fit on the screen.
+import unicode
 
 // A character is a Unicode code point.
 pub const line_width = 32
@@ -81,9 +82,32 @@ pub spec fn pieces_of(word: [u8]) -> List<List<u8>> {
   // Even a word that's split loses nothing.
   claim result.flat_map(piece => piece) == word
 
+  // A letter is only parted from an accent if it fills a line with those that come before that one.
+  claim every at in 1..result.size {
+    if has_accent_at(result[at], 0) { is_one_letter_filling_line(result[at - 1]) }
+  }
+
   if word.char_count() <= 32 { return [word] }
   size = fitting_size(word)
   [word[..size]] + pieces_of(word[size..])
+}
+
+spec fn is_one_letter_filling_line(piece: [u8]) -> Bool {
+  piece.char_count() == 32 and every at in 1..piece.size {
+    if piece.is_boundary(at) { has_accent_at(piece, at) }
+  }
+}
+
+// This is true if a character of Unicode's general category M starts at this byte.
+spec fn has_accent_at(word: [u8], at: Int) -> Bool {
+  0 <= at < word.size and utf8_whole(word, at) and is_in_category_m(utf8_point(word, at))
+}
+
+spec fn is_in_category_m(point: Int) -> Bool {
+  opaque
+  u32.of(point) is some(code)
+    and Char.of(code) is some(c)
+    and unicode.category(c).label.starts_with("M")
 }
 
 // Returns the size in bytes of the longest start of `word` that fits on a line.
