@@ -15,6 +15,7 @@
 9. A refused command changes nothing. It closes no line, and restarts no wait.
 10. A mark that's sent while a line is open airs straight after what came before it, with no space between them. The one exception is where a word and its marks would come to over 32 characters, which rule 3 forbids.
 11. One `UNDO` takes back exactly one word or one mark.
+12. A cut loses nothing, and never parts a letter from its accents if they'd fit on one line.
 
 ## Other rules
 - A line stays up for 60 ms for each character and at least a second, and never leaves before the line above it. A third line waits for room. So at most two lines air each second, and single words should be sent by `WORDS` and not as cues.
@@ -24,8 +25,8 @@
 - A word that goes down to a new line with its marks takes its time along, and that line's 3 and 4 seconds start then, however old the full one was. The new line needs room in the backlog, and the word stays on it even if the mark is taken back.
 - The pieces of a word or a mark of over 32 characters close at once, so a word or a mark that follows it in `WORDS` starts a new line. In a cue, it can join the last piece.
 - An open line counts as one of the 128 waiting lines, so closing it never fails.
-- A character is a Unicode code point. Runs of ASCII white space, and of other spaces such as em and ideographic ones, become one plain space. A no-break space is part of its word. A word of over 32 characters starts a new line, and is cut every 32 with no hyphen.
-- Text without ordinary spaces is cut in the same way. So in Thai or Japanese, or between no-break or zero-width spaces, a cut can fall inside a word, or between a letter and its accent.
+- A character is a Unicode code point. Runs of ASCII white space, and of other spaces such as em and ideographic ones, become one plain space. A no-break space is part of its word. A cut adds no hyphen.
+- Text without ordinary spaces is cut as one long word. So in Japanese, or between no-break or zero-width spaces, a cut can fall inside a word.
 - Text is also unprintable if it has a line or paragraph separator, or a private-use character from U+10FE80 to U+10FEFF. Joiners and no-break spaces are allowed.
 - A takeover needs nobody's consent and is never refused, so any connected writer can replace one whose connection has hung.
 - A writer's pending text is all that the relay has accepted and not yet aired, including her open line. A cue or words that are still on the wire when someone takes over are refused whole, and she's told.

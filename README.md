@@ -51,6 +51,9 @@ After a takeover, the outgoing writer stays live until all her accepted text has
 
 A refused command changes nothing.
 
+### Long words
+In both `CUE` and `WORDS`, a word of over 32 characters is cut, and each piece starts a line. The cut goes at the last place within 32 characters that isn't just before an **accent**, which is any character in Unicode's general category M. If there's no such place, it goes at 32. A character is a code point, so a cut can still fall inside a Thai word or a joined emoji.
+
 ### Writing word by word
 Each cue gets lines of its own, so send single words by `WORDS`. They're gathered in an open line, which can be corrected, and doesn't air until it closes. That happens at the first of these:
 - The next word would take it past 32 characters, or begins with `>>`, which marks a new speaker. That word opens the next line. A mark brings its word along, as described below.
@@ -92,7 +95,7 @@ If the open line has no room for a mark, its last word and any marks after that 
 **The text**
 - A client's message is read as `CUE` or `WORDS` exactly when it's that word, a time and some printable words. No text or name that's accepted has a control character or a direction mark.
 - A cue is accepted exactly when it's its writer's turn, it isn't too far ahead, and it fits in the backlog. Then she gets `OK`, and all the words that she sent are queued in order, after any open line, with her name and her time. Otherwise she gets an error.
-- Wrapping gives lines of at most 32 characters. Only a word that's longer than a line is split, and it loses nothing. Any space ends a word, except a no-break or zero-width one.
+- Wrapping gives lines of at most 32 characters. Only a word that's longer than a line is split, and it loses nothing. It's cut where "Long words" says, so a letter is only parted from its accents if they wouldn't fit on one line. Any space ends a word, except a no-break or zero-width one.
 - Accepted lines leave the queue only by airing, once each and in order. So at a handoff no cue is cut in two, and the outgoing writer's text comes first.
 
 **Word by word,** where a mark counts as a word
@@ -121,7 +124,7 @@ The proofs begin at a whole line from a client, and end when a message is passed
 - That a writer's or an operator's greeting is accepted, and that `TAKEOVER` and a bad line each get a reply.
 - That a client who has greeted the relay stays connected, even after a bad line.
 - How messages are spelled, which error a bad line or a refused command gets, the clock and the counts in `STATUS`, and that `LIVE` isn't repeated.
-- That a line is filled with as many words as fit, and just how long it stays up.
+- That a line is filled with as many words as fit, that each piece of a long word starts one, and just how long it stays up.
 - That a word only goes down with a mark when the line has no room.
 - That `>>` starts a new line, that all the pieces of a long word close at once, and that `WORDS` restarts the one-second wait.
 - The timeouts, the limits on connections and names, that neither a client who stops reading nor a full log holds anyone up, and shutdown.

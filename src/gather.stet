@@ -264,6 +264,7 @@ fn Gathered.add(edit self, word: Str, time: Time, now: Time) {
     // No piece stays open, so that part of a word can't be taken back.
     pieces = wrap.cut(word).map(piece => Line([Word { text: piece, time }]))
     prove every each in pieces.flat_map(line => line.words) { each.time == time }
+    proof one_word_on_each(pieces, wrap.pieces_of(word))
     @closed.append(pieces)
   }
 }
@@ -307,4 +308,15 @@ proof fn last_run_starts_at(words: [Word], start: Int) {
   claim last_run_width(words) == width_of(words[start..])
 
   if start < words.size - 1 { last_run_starts_at(words[..words.size - 1], start) }
+}
+
+proof fn one_word_on_each(lines: [Line], texts: [List<u8>]) {
+  decreases lines.size
+  require lines.size == texts.size
+  require every at, line in lines { line.words is [word] and word.text.bytes == texts[at] }
+  claim texts_of(lines.flat_map(line => line.words)) == texts
+
+  if lines.size > 0 {
+    one_word_on_each(lines[..lines.size - 1], texts[..texts.size - 1])
+  }
 }

@@ -28,11 +28,24 @@ fn add_word(edit lines: List<Text>, word: Str) {
   claim every line in lines { 0 < line.size and line.char_count() <= 32 }
   claim words_on(lines) == words_on(old lines) + pieces_of(word)
 
-  if word.char_count() <= line_width { return add_piece(edit lines, word) }
-  for piece in cut(word) { add_piece(edit lines, piece) }
+  if word.char_count() > line_width {
+    // Even a piece that would fit on the last line starts one of its own.
+    pieces = cut(word)
+    proof each_is_one_word(pieces)
+    lines.append(pieces)
+  } else if edit lines.last() is some(line)
+      and line.char_count() + 1 + word.char_count() <= line_width {
+    proof parts_join(word, ' ', word)
+    proof parts_join(line, ' ', word)
+    line.push(' ')
+    line.add(word)
+  } else {
+    proof parts_join(word, ' ', word)
+    lines.push(word)
+  }
 }
 
-// Cuts a word after every 32 characters.
+// Cuts a word into pieces that each fit on a line.
 pub fn cut(word: Str) -> List<Text> {
   proved require word.size > 0 and not word.bytes.has(' ')
   claim result.map(piece => piece.bytes) == pieces_of(word)
@@ -45,8 +58,7 @@ pub fn cut(word: Str) -> List<Text> {
     invariant rest.size > 0 and not rest.bytes.has(' ')
     invariant pieces.map(piece => piece.bytes) + pieces_of(rest) == pieces_of(word)
 
-    piece = rest.first_chars(line_width)
-    proof fitting_part_is(rest, piece.size)
+    piece = first_piece(rest)
     pieces.push(piece)
     rest = rest[piece.size..]
   }
@@ -55,20 +67,29 @@ pub fn cut(word: Str) -> List<Text> {
   pieces
 }
 
-fn add_piece(edit lines: List<Text>, piece: Str) {
-  proved require piece.size > 0 and piece.char_count() <= 32 and not piece.bytes.has(' ')
-  proved require every line in lines { 0 < line.size and line.char_count() <= 32 }
-  claim every line in lines { 0 < line.size and line.char_count() <= 32 }
-  claim words_on(lines) == words_on(old lines) + [piece.bytes]
+// Returns as much of a long word as fits on a line, without parting a letter from its accents. If
+// they're too many for any line, it's just filled.
+fn first_piece(word: Str) -> Str {
+  proved require word.char_count() > 32
+  claim result.bytes == word.bytes[..cut_size(word)] and result.char_count() <= 32
 
-  proof parts_join(piece, ' ', piece)
-  if edit lines.last() is some(line) and line.char_count() + 1 + piece.char_count() <= line_width {
-    proof parts_join(line, ' ', piece)
-    line.push(' ')
-    line.add(piece)
-  } else {
-    lines.push(piece)
+  full = word.first_chars(line_width)
+  proof fitting_part_is(word, full.size)
+  for size in reverse 1..full.size + 1 {
+    invariant every at in size..full.size + 1 { not can_cut_at(word, at) }
+
+    if word.is_boundary(size) and not starts_with_accent(word[size..]) { return word[..size] }
   }
+
+  full
+}
+
+fn starts_with_accent(text: Str) -> Bool {
+  claim result == has_accent_at(text, 0)
+
+  var rest = text
+  first = rest.next_char() else return false
+  unicode.category(first) is :nonspacing_mark | :spacing_mark | :enclosing_mark
 }
 
 // Returns what stands between the spaces of these lines.
@@ -78,6 +99,7 @@ pub spec fn words_on(lines: [Text]) -> List<List<u8>> { lines.flat_map(line => l
 pub spec fn pieces_of(word: [u8]) -> List<List<u8>> {
   decreases word.size
   claim if word.char_count() <= 32 { result == [word] }
+  claim result.size > 0 and result[0].is_prefix_of(word)
 
   // Even a word that's split loses nothing.
   claim result.flat_map(piece => piece) == word
@@ -88,11 +110,36 @@ pub spec fn pieces_of(word: [u8]) -> List<List<u8>> {
   }
 
   if word.char_count() <= 32 { return [word] }
-  size = fitting_size(word)
+  size = cut_size(word)
+  cut_keeps_accents(word, pieces_of(word[size..])[0])
   [word[..size]] + pieces_of(word[size..])
 }
 
+// A word is cut at the last place within 32 characters that isn't just before an accent, or else
+// at 32.
+spec fn cut_size(word: [u8]) -> Int {
+  opaque
+
+  claim min(word.size, 1) <= result <= fitting_size(word)
+  claim every at in result + 1..fitting_size(word) + 1 { not can_cut_at(word, at) }
+  claim can_cut_at(word, result)
+    or result == fitting_size(word) and every at in 1..result { not can_cut_at(word, at) }
+
+  full = fitting_size(word)
+  last = range_list(1, full + 1).find_last_where(at => can_cut_at(word, at))
+  prove every at in (last else -1) + 2..full + 1 {
+    range_list(1, full + 1)[at - 1] == at and not can_cut_at(word, at)
+  }
+
+  if last is some(index) { index + 1 } else { full }
+}
+
+spec fn can_cut_at(word: [u8], at: Int) -> Bool {
+  word.is_boundary(at) and not has_accent_at(word, at)
+}
+
 spec fn is_one_letter_filling_line(piece: [u8]) -> Bool {
+  opaque
   piece.char_count() == 32 and every at in 1..piece.size {
     if piece.is_boundary(at) { has_accent_at(piece, at) }
   }
@@ -114,6 +161,9 @@ spec fn is_in_category_m(point: Int) -> Bool {
 spec fn fitting_size(word: [u8]) -> Int {
   decreases word.size
   claim min(word.size, 32) <= result <= word.size
+  claim if word.char_count() > 32 {
+    word[..result].char_count() == 32 and word.is_boundary(result)
+  }
 
   if word.char_count() <= 32 { word.size } else { fitting_size(word[..word.size - 1]) }
 }
@@ -121,4 +171,28 @@ spec fn fitting_size(word: [u8]) -> Int {
 proof fn fitting_part_is(word: [u8], size: Int) {
   require 0 <= size <= word.size, word.is_boundary(size), word[..size].char_count() == 32
   claim fitting_size(word) == size
+}
+
+proof fn cut_keeps_accents(word: [u8], next_piece: [u8]) {
+  require word.char_count() > 32, next_piece.is_prefix_of(word[cut_size(word)..])
+  claim if has_accent_at(next_piece, 0) { is_one_letter_filling_line(word[..cut_size(word)]) }
+
+  size = cut_size(word)
+  if has_accent_at(next_piece, 0) {
+    prove has_accent_at(word, size)
+    prove size == fitting_size(word)
+    prove every at in 1..size {
+      if word[..size].is_boundary(at) { has_accent_at(word, at) }
+    }
+  }
+}
+
+proof fn each_is_one_word(pieces: [Text]) {
+  decreases pieces.size
+  require every piece in pieces { not piece.bytes.has(' ') }
+  claim words_on(pieces) == pieces.map(piece => piece.bytes)
+
+  last = pieces.last() else return
+  parts_join(last, ' ', last)
+  each_is_one_word(pieces[..pieces.size - 1])
 }

@@ -17,6 +17,14 @@ test "a line's width is counted in characters, and not in bytes" {
   expect wrap("語".repeat(33)) == ["語".repeat(32), "語"]
 }
 
+test "a cut goes back past all of a letter's accents, and each piece still starts a line" {
+  accent = each("\u{301}", "\u{93e}", "\u{20e3}")
+  letter = "e" + accent.repeat(31)
+  expect wrap("a b{letter}c d") == ["a", "b", letter, "c d"]
+  expect wrap("a b{letter}{accent}c d") == ["a", "b", letter, "{accent}c d"]
+  expect wrap(accent.repeat(33)) == [accent.repeat(32), accent]
+}
+
 type WordSize = Int where 1 <= it <= 32
 
 test "words that fit are kept, and a line only ends when the next word wouldn't fit" (
