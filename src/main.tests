@@ -46,6 +46,16 @@ test "a client that doesn't begin with a greeting is turned away" with scenarios
   })
 }
 
+test "a writer whose name has a blank is turned away, and one with an accent isn't" with scenarios {
+  with_running_relay(() => {
+    name = each("\u{3000}", "-\u{200b}", "ann\u{2003}turn=bob")
+    reply = write_bytes("hidden", "WRITER {name}\n", 1s)
+    expect reply.bytes() == "ERROR bad_greeting\n"
+    expect reply.is_closed()
+    expect talk("zoe", "WRITER Zoe\u{308}\n") == "WELCOME T\nLIVE -\n"
+  })
+}
+
 test "after a first line that's too long, the rest is ignored" with scenarios {
   with_relay(() => {
     too_long = "x".repeat(1024) + "\n"

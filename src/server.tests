@@ -1038,3 +1038,16 @@ test "a letter with more accents than a line can hold is cut at 32 characters" {
   expect aired_cues()
     == ["CUE 1000 2920 e" + "\u{301}".repeat(31), "CUE 1001 2920 " + "\u{301}".repeat(9)]
 }
+
+test "a word of blanks counts as a space, and isn't text by itself" {
+  run = in_studio([
+    says("ann", 1000, "CUE 0 \u{a0}"),
+    says("ann", 1100, "WORDS 0 \u{200b} \u{feff}"),
+    says("ann", 1200, "WORDS 0 10\u{a0}km \u{200b} away \u{a0}"),
+    says("ann", 1300, "UNDO"),
+    says("ann", 1400, "BREAK"),
+  ])
+
+  expect run.replies("ann") == ["ERROR bad_text", "ERROR bad_text"] + oks(3)
+  expect aired_cues() == ["CUE 1400 2400 10\u{a0}km"]
+}
