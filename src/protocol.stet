@@ -38,6 +38,9 @@ pub type Message =
 pub fn parse_greeting(line: [u8]) -> Role? {
   claim (result == :encoder) == is_just(line, "ENCODER")
   claim if result is some(:writer(name)) { line.word_list() == ["WRITER", name] and is_plain(name) }
+  claim if result is some(:writer(name)) {
+    every point in utf8_chars(name) { not is_blank_point(point) }
+  }
 
   match (try line.utf8()).words().list() {
     ["WRITER", name] if is_name(name) => :writer(name)
@@ -69,6 +72,11 @@ pub fn parse_command(line: [u8]) -> Command fails Problem {
   // Text has the time that its writer gave it, and all of her words.
   claim if succeeds and result is :cue(time, text) | :words(time, text) {
     time == cue_time_of(line) and text.word_list() == caption_of(line)
+  }
+
+  // No word that's only blanks goes on to take up the screen, or to be what `UNDO` takes back.
+  claim if succeeds and result is :cue(_, text) | :words(_, text) {
+    every word in text.word_list() { shows_something(word) }
   }
 
   words = (line.utf8() else fail Problem.bad_text).words().list()
@@ -132,6 +140,19 @@ spec fn is_forbidden(point: Int) -> Bool {
   is_control or is_direction_mark or stands_for_bad_byte
 }
 
+spec fn shows_something(text: [u8]) -> Bool {
+  any point in utf8_chars(text) { not is_blank_point(point) }
+}
+
+spec fn is_blank_point(point: Int) -> Bool {
+  is_ascii_space = point is 0x9..=0xd | 0x20
+  is_line_break = point is 0x85 | 0x2028 | 0x2029
+  is_ascii_space
+    or is_line_break
+    or is_space_beyond_ascii(point)
+    or unicode.is_default_ignorable_spec(point)
+}
+
 // These are the parts of a line such as `CUE 1500 Good evening.`
 pub spec fn cue_time_of(line: [u8]) -> Int? { (try line.word_list().get(1)).parse_digits(10) }
 
@@ -146,9 +167,12 @@ spec fn plainly_spaced(text: [u8]) -> List<u8> {
 }
 
 spec fn parts_words(point: Int) -> Bool {
-  is_space = point is 0xa0 | 0x1680 | 0x2000..=0x200a | 0x202f | 0x205f | 0x3000
   is_no_break = point is 0xa0 | 0x2007 | 0x202f
-  is_space and not is_no_break
+  is_space_beyond_ascii(point) and not is_no_break
+}
+
+spec fn is_space_beyond_ascii(point: Int) -> Bool {
+  point is 0xa0 | 0x1680 | 0x2000..=0x200a | 0x202f | 0x205f | 0x3000
 }
 
 // Returns the message without a line ending.

@@ -47,6 +47,45 @@ test "a run of any spaces that allow a line break becomes one, and isn't text by
   expect parse_command("CUE 1 \u{3000}") fails :bad_text
 }
 
+// Returns every character that has one of these Unicode properties.
+fn chars_with(properties: [Str]) -> List<Char> {
+  var chars = List<Char>()
+  for property in properties {
+    for range in (unicode.property_ranges(property) else panic("that's a property")).chunks(2) {
+      for point in range[0]..=range[1] { chars.push(Char(u32(point))) }
+    }
+  }
+
+  chars
+}
+
+test "no blank makes a word or gets into a name, and direction marks are refused even alone" {
+  blanks = chars_with(["Zs", "Default_Ignorable_Code_Point"])
+  direction_marks = chars_with(["Bidi_Control"])
+  expect blanks.size > 4000
+  for c in blanks {
+    expect parse_greeting("WRITER a{c}b") is none
+    expect parse_command("CUE 1 {c}") fails :bad_text
+    spaced = "WORDS 1 {c} a {c}\u{200b}\u{3000}{c} b {c}"
+    if direction_marks.has(c) {
+      expect parse_command(spaced) fails :bad_text
+    } else {
+      expect parse_command(spaced) == :words(1, "a b")
+    }
+  }
+}
+
+test "blanks within a word stay as they are" {
+  text = each("\u{feff}a", "a\u{200b}", "\u{a0}a\u{ad}b\u{a0}", "❤\u{fe0f}")
+  expect parse_command("CUE 1 {text}") == :cue(1, text)
+}
+
+test "a control character that's also white space is refused even alone" {
+  expect parse_command(
+    "CUE 1 a {each("\u{b}", "\u{85}", "\u{2028}", "\u{2029}")} b"
+  ) fails :bad_text
+}
+
 test "a cue keeps as many words as a line can hold" {
   text = List.filled_by(508, n => "{n % 10}").join(" ")
   expect parse_command("CUE 10 {text}") == :cue(10, text)
