@@ -25,13 +25,14 @@
 - A word that goes down to a new line with its marks takes its time along, and that line's 3 and 4 seconds start then, however old the full one was. The new line needs room in the backlog, and the word stays on it even if the mark is taken back.
 - The pieces of a word or a mark of over 32 characters close at once, so a word or a mark that follows it in `WORDS` starts a new line. In a cue, it can join the last piece.
 - An open line counts as one of the 128 waiting lines, so closing it never fails.
-- A character is a Unicode code point. Runs of ASCII white space, and of other spaces such as em and ideographic ones, become one plain space. A no-break space is part of its word. A cut adds no hyphen.
+- A character is a Unicode code point. Runs of ASCII white space, and of other spaces such as em and ideographic ones, become one plain space. A no-break space is part of its word, unless that has nothing but blanks. A cut adds no hyphen.
 - Text without ordinary spaces is cut as one long word. So in Japanese, or between no-break or zero-width spaces, a cut can fall inside a word.
-- Text is also unprintable if it has a line or paragraph separator, or a private-use character from U+10FE80 to U+10FEFF. Joiners and no-break spaces are allowed.
+- Blanks only count as a space in the text, and not around a command's name or time. Words are checked before they're cut, so a piece of a long word can be all blanks.
+- Text is also unprintable if it has a line or paragraph separator, or a private-use character from U+10FE80 to U+10FEFF. Joiners and no-break spaces are allowed in text. A control character or a direction mark is refused even as a word by itself, though it may also be a blank.
 - A takeover needs nobody's consent and is never refused, so any connected writer can replace one whose connection has hung.
 - A writer's pending text is all that the relay has accepted and not yet aired, including her open line. A cue or words that are still on the wire when someone takes over are refused whole, and she's told.
 - A handoff never cuts the backlog short. If the outgoing writer has filled it, the incoming writer gets `backlog_full` until there's room, and her text then waits for up to about two and a half minutes.
-- A name is one printable word of up to 32 characters, other than `-`. Two connections may use the same one, and are still different writers. A handoff between them sends `RELIEVED`, but no `LIVE`, since the name hasn't changed.
+- A name is one printable word of up to 32 characters, other than `-`. Joiners and variation selectors are blanks, so a name can't have them. Two connections may use the same one, and are still different writers. A handoff between them sends `RELIEVED`, but no `LIVE`, since the name hasn't changed.
 - When a writer disconnects, her turn ends and her accepted cues and words still air. A line without its ending is dropped.
 - There can be several encoders. Each gets the lines that air after its greeting, and nothing is replayed. Captions don't wait for one, so lines that air while none is connected are seen by nobody.
 - An encoder needn't show that it's alive. If it hangs, `STATUS` counts it for as long as its socket takes captions, and if it wakes, it gets all the old lines at once.

@@ -40,9 +40,9 @@ After a takeover, the outgoing writer stays live until all her accepted text has
 
 | Error | Cause |
 |-|-|
-| `bad_greeting` | The first line wasn't a greeting, or took over 10 seconds. The connection is closed |
+| `bad_greeting` | The first line wasn't a greeting, had a blank in its name, or took over 10 seconds. The connection is closed |
 | `bad_command`, `bad_time` | The command is unknown or has more after it than it takes, or its time isn't a whole number below 2^53 |
-| `bad_text` | The text is missing, isn't UTF-8, or has a control character or a direction mark |
+| `bad_text` | The text is missing or all blanks, isn't UTF-8, or has a control character or a direction mark |
 | `line_too_long` | The line has over 1,024 bytes, counting its ending |
 | `not_a_writer`, `not_your_turn` | The client isn't a writer, or it isn't her turn |
 | `too_far_ahead` | The time is over 30 seconds from now |
@@ -50,6 +50,9 @@ After a takeover, the outgoing writer stays live until all her accepted text has
 | `too_late` | No line is open for `UNDO` to change |
 
 A refused command changes nothing.
+
+### Blanks
+A **blank** is a Unicode space, including the no-break ones, or a character that Unicode calls default-ignorable, such as U+200B or U+FEFF. In `CUE` and `WORDS`, a word made only of blanks counts as a space. Blanks within other words stay as they are, and direction marks are refused wherever they are. A name can't have any blank. Nothing else is checked for being visible.
 
 ### Long words
 In both `CUE` and `WORDS`, a word of over 32 characters is cut, and each piece starts a line. The cut goes at the last place within 32 characters that isn't just before an **accent**, which is any character in Unicode's general category M. If there's no such place, it goes at 32. A character is a code point, so a cut can still fall inside a Thai word or a joined emoji.
@@ -93,7 +96,8 @@ If the open line has no room for a mark, its last word and any marks after that 
 - A line never airs before its own time, or in the past. Once that time has come and the lines ahead of it have aired, it only waits for room on the screen, or for a millisecond so that no two start together.
 
 **The text**
-- A client's message is read as `CUE` or `WORDS` exactly when it's that word, a time and some printable words. No text or name that's accepted has a control character or a direction mark.
+- A client's message is read as `CUE` or `WORDS` exactly when it's that word, a time and some printable words that aren't all blanks. No text or name that's accepted has a control character or a direction mark.
+- A word that's only blanks is left out of the text, and no other word is. Below, such a word doesn't count as one that she sent. No name that's accepted has a blank.
 - A cue is accepted exactly when it's its writer's turn, it isn't too far ahead, and it fits in the backlog. Then she gets `OK`, and all the words that she sent are queued in order, after any open line, with her name and her time. Otherwise she gets an error.
 - Wrapping gives lines of at most 32 characters. Only a word that's longer than a line is split, and it loses nothing. It's cut where "Long words" says, so a letter is only parted from its accents if they wouldn't fit on one line. Any space ends a word, except a no-break or zero-width one.
 - Accepted lines leave the queue only by airing, once each and in order. So at a handoff no cue is cut in two, and the outgoing writer's text comes first.

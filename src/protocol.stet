@@ -51,7 +51,29 @@ pub fn parse_greeting(line: [u8]) -> Role? {
 }
 
 fn is_name(word: Str) -> Bool {
-  word != nobody and word.char_count() <= max_name_chars and is_printable(word)
+  word != nobody
+    and word.char_count() <= max_name_chars
+    and is_printable(word)
+    and not has_blank(word)
+}
+
+fn has_blank(text: Str) -> Bool {
+  claim result == any point in utf8_chars(text) { is_blank_point(point) }
+
+  text.char_list().any(c => is_blank(c))
+}
+
+fn is_blank(c: Char) -> Bool {
+  claim result == is_blank_point(Int(c))
+
+  c.is_space() or unicode.is_default_ignorable(c)
+}
+
+fn is_all_blank(text: Str) -> Bool {
+  claim result == not shows_something(text)
+
+  prove text.chars.remaining() == text.char_list()
+  text.chars.all(c => is_blank(c))
 }
 
 // A control character could be a command to the encoder, or to an operator's terminal.
@@ -92,9 +114,20 @@ pub fn parse_command(line: [u8]) -> Command fails Problem {
 }
 
 fn parse_caption(words: [Str]) -> Text fails Problem {
+  spec given = plainly_spaced(words.map(word => word.bytes).join(" ")).word_list()
+  spec shown = given.filter(word => shows_something(word))
+  claim succeeds == (shown.size > 0 and every word in given { is_plain(word) })
+  claim if succeeds { result.word_list() == shown }
+
   spaced = with_plain_spaces(words.join(" "))
-  caption = spaced.words().list()
-  if caption.is_empty() or not caption.all(word => is_printable(word)) { fail Problem.bad_text }
+  sent = spaced.words().list()
+
+  // This comes first because direction marks are blanks too.
+  if not sent.all(word => is_printable(word)) { fail Problem.bad_text }
+  caption = sent.filter(word => not is_all_blank(word))
+  prove sent.map(word => word.bytes) == given
+  prove caption.map(word => word.bytes) == shown
+  if caption.is_empty() { fail Problem.bad_text }
   caption.join(" ")
 }
 
@@ -119,14 +152,14 @@ fn parse_time(digits: Str) -> Time fails Problem {
 
 pub spec fn is_just(line: [u8], word: [u8]) -> Bool { is_utf8(line) and line.word_list() == [word] }
 
-// This is true if the line is `verb`, a time and some printable words.
+// This is true if the line is `verb`, a time and some printable words that aren't all blank.
 pub spec fn is_captioned(line: [u8], verb: [u8]) -> Bool {
   is_utf8(line)
     and line.word_list().first() == verb
     and cue_time_of(line) is some(time)
     and time < 1 << 53
     and caption_of(line).size > 0
-    and every word in caption_of(line) { is_plain(word) }
+    and every word in words_after_time(line) { is_plain(word) }
 }
 
 pub spec fn is_plain(word: [u8]) -> Bool {
@@ -157,6 +190,10 @@ spec fn is_blank_point(point: Int) -> Bool {
 pub spec fn cue_time_of(line: [u8]) -> Int? { (try line.word_list().get(1)).parse_digits(10) }
 
 pub spec fn caption_of(line: [u8]) -> List<List<u8>> {
+  words_after_time(line).filter(word => shows_something(word))
+}
+
+spec fn words_after_time(line: [u8]) -> List<List<u8>> {
   if line.word_list().size < 2 { return [] }
   plainly_spaced(line.word_list()[2..].join(" ")).word_list()
 }
