@@ -1051,3 +1051,15 @@ test "a word of blanks counts as a space, and isn't text by itself" {
   expect run.replies("ann") == ["ERROR bad_text", "ERROR bad_text"] + oks(3)
   expect aired_cues() == ["CUE 1400 2400 10\u{a0}km"]
 }
+
+test "a command that follows a carriage return doesn't air as text" {
+  run = in_studio([
+    says("ann", 1000, "WORDS 0 The cat"),
+    says("ann", 1100, "WORDS 0 sat\rUNDO\r"),
+    says("ann", 1200, "CUE 0 one\rCUE 0 two\r"),
+    says("ann", 1300, "WORDS 0 ran\taway\r\r"),
+  ])
+
+  expect run.replies("ann") == ["OK", "ERROR bad_text", "ERROR bad_text", "OK"]
+  expect aired_cues() == ["CUE 2300 3300 The cat ran away"]
+}
