@@ -152,10 +152,12 @@ fn parse_time(digits: Str) -> Time fails Problem {
 
 pub spec fn is_just(line: [u8], word: [u8]) -> Bool { is_utf8(line) and line.word_list() == [word] }
 
-// This is true if the line is `verb`, a time and some printable words that aren't all blank.
+// This is true if the line is `verb`, a time and some printable words that aren't all blank, with
+// no carriage return between any two of those.
 pub spec fn is_captioned(line: [u8], verb: [u8]) -> Bool {
   is_utf8(line)
     and line.word_list().first() == verb
+    and line.parts('\r').count(part => shows_something(part)) <= 1
     and cue_time_of(line) is some(time)
     and time < 1 << 53
     and caption_of(line).size > 0

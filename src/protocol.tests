@@ -86,6 +86,33 @@ test "a control character that's also white space is refused even alone" {
   ) fails :bad_text
 }
 
+table Filler | text: Str {
+  space      | " "
+  tab        | "\t"
+  carriage   | "\r"
+  wide_space | " \u{3000}"
+  blank_word | " \u{200b}\u{a0} "
+}
+
+test "a carriage return is refused between any two words, and ignored after the last" (
+  between: List<Filler>,
+  after: List<Filler>,
+) {
+  gap = " " + between.map(filler => filler.text).join("")
+  line =
+    "{each("CUE", "WORDS")} 0 {each("", "a")}{gap}UNDO" + after.map(filler => filler.text).join("")
+  if between.has(:carriage) {
+    expect parse_command(line) fails :bad_text
+  } else {
+    expect parse_command(line) == parse_command(line.replace("\r", " "))
+  }
+}
+
+test "a command's name and time count as its words, and a carriage return before them is ignored" {
+  expect parse_command(each("CUE\r0 a", "WORDS\rSTATUS", "CUE soon a\rb")) fails :bad_text
+  expect parse_command("\r \rCUE 0 a") == :cue(0, "a")
+}
+
 test "a cue keeps as many words as a line can hold" {
   text = List.filled_by(508, n => "{n % 10}").join(" ")
   expect parse_command("CUE 10 {text}") == :cue(10, text)
