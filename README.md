@@ -15,7 +15,7 @@ There's no sign-in, so listen only on a network that you trust. To put a caption
 The encoder gets a line such as `CUE 5210 7130 Good evening, and welcome to the`.
 
 ## Protocol
-Messages are lines of UTF-8. Times are milliseconds since the relay started.
+Messages are lines of UTF-8, and only a line feed ends one. A carriage return at a line's start or end is ignored, and a tab is a space. Times are milliseconds since the relay started.
 
 A client begins with `WRITER name`, `ENCODER` or `OPERATOR`, and gets `WELCOME time`, which tells it the relay's clock. Then each command gets one reply, which may be `ERROR reason`.
 
@@ -42,7 +42,7 @@ After a takeover, the outgoing writer stays live until all her accepted text has
 |-|-|
 | `bad_greeting` | The first line wasn't a greeting, had a blank in its name, or took over 10 seconds. The connection is closed |
 | `bad_command`, `bad_time` | The command is unknown or has more after it than it takes, or its time isn't a whole number below 2^53 |
-| `bad_text` | The text is missing or all blanks, isn't UTF-8, or has a control character or a direction mark |
+| `bad_text` | The text is missing or all blanks, isn't UTF-8, or has a control character or a direction mark. Or the `CUE` or `WORDS` has a carriage return between its first word and its last |
 | `line_too_long` | The line has over 1,024 bytes, counting its ending |
 | `not_a_writer`, `not_your_turn` | The client isn't a writer, or it isn't her turn |
 | `too_far_ahead` | The time is over 30 seconds from now |
@@ -96,7 +96,7 @@ If the open line has no room for a mark, its last word and any marks after that 
 - A line never airs before its own time, or in the past. Once that time has come and the lines ahead of it have aired, it only waits for room on the screen, or for a millisecond so that no two start together.
 
 **The text**
-- A client's message is read as `CUE` or `WORDS` exactly when it's that word, a time and some printable words that aren't all blanks. No text or name that's accepted has a control character or a direction mark.
+- A client's message is read as `CUE` or `WORDS` exactly when it's that word, a time and some printable words that aren't all blanks, with no carriage return between any two of those. No text or name that's accepted has a control character or a direction mark.
 - A word that's only blanks is left out of the text, and no other word is. Below, such a word doesn't count as one that she sent. No name that's accepted has a blank.
 - A cue is accepted exactly when it's its writer's turn, it isn't too far ahead, and it fits in the backlog. Then she gets `OK`, and all the words that she sent are queued in order, after any open line, with her name and her time. Otherwise she gets an error.
 - Wrapping gives lines of at most 32 characters. Only a word that's longer than a line is split, and it loses nothing. It's cut where "Long words" says, so a letter is only parted from its accents if they wouldn't fit on one line. Any space ends a word, except a no-break or zero-width one.

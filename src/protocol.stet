@@ -101,16 +101,27 @@ pub fn parse_command(line: [u8]) -> Command fails Problem {
     every word in text.word_list() { shows_something(word) }
   }
 
-  words = (line.utf8() else fail Problem.bad_text).words().list()
+  sent = line.utf8() else fail Problem.bad_text
+  words = sent.words().list()
   match words {
     ["STATUS"] => :status
     ["TAKEOVER"] => :take_over
     ["UNDO"] => :undo
     ["BREAK"] => :break_line
+    ["CUE" | "WORDS", ..] if has_return_between_words(sent) => fail Problem.bad_text
     ["CUE", digits, ..] => :cue(parse_time(digits), parse_caption(words[2..]))
     ["WORDS", digits, ..] => :words(parse_time(digits), parse_caption(words[2..]))
     else => fail Problem.bad_command
   }
+}
+
+// What follows such a carriage return may be meant as another command, which mustn't air as text.
+fn has_return_between_words(line: Str) -> Bool {
+  claim result == (line.parts('\r').count(part => shows_something(part)) > 1)
+
+  parts = line.split('\r').list()
+  prove parts.map(part => part.bytes) == line.parts('\r')
+  parts.count(part => not is_all_blank(part)) > 1
 }
 
 fn parse_caption(words: [Str]) -> Text fails Problem {
