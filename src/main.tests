@@ -230,3 +230,20 @@ test "a shutdown counts an open line among those that never aired" with scenario
     expect since.was_logged("lines that never aired: 2")
   })
 }
+
+test "SIGHUP stops the relay as SIGTERM and Ctrl-C do" with scenarios {
+  scenarios.run(main, autostart: false, () => {
+    relay = scenarios.start_command("--listen 127.0.0.1:8090")
+    wait(1s)
+    _ = send("encoder", "ENCODER\n")
+    expect send("ann", "WRITER ann\nTAKEOVER\nCUE 9000 x\n").ends_with("OK\nOK\nLIVE ann\n")
+    relay.signal(each(:hup, :term, :int))
+    for client in ["encoder", "ann"] {
+      reply = write_bytes(client, "", 1s)
+      expect reply.bytes().is_empty() and reply.is_closed()
+    }
+
+    expect relay.wait_for_exit(5s) == 0
+    expect relay.stderr().contains("stopping; lines that never aired: 1\n")
+  })
+}

@@ -133,42 +133,60 @@ fn check_cues(edit encoder: Client, wanted: [Str]) {
 }
 
 // A full log is a pipe that has no room when the relay starts, and that nobody reads.
-type LogState = open | full
+type Launch = plain | full_log | nohup
 
-fn start_relay(port: net.Port, log: LogState) -> exec.StartResult {
+fn start_relay(port: net.Port, launch: Launch) -> exec.Child {
   program = Env.get("PROGRAM") else panic("PROGRAM isn't set")
-  args: List<Text> = ["--listen", "127.0.0.1:{port}"]
-  match log {
-    :open =>
-      exec.start(exec.any_program(program, args), exec.Start { output: :pipe, error: :inherit })
-    :full => {
-      fill_then_run: List<Text> = ["-c", `timeout 0.5 yes >&2; exec "$0" "$@"`, copy Str(program)]
-      exec.start(exec.any_program("sh", fill_then_run + args), exec.Start {
-        output: :pipe,
-        error: :pipe,
-      })
-    }
+  script = match launch {
+    :plain => `exec "$0" "$@"`
+    :full_log => `timeout 0.5 yes >&2; exec "$0" "$@"`
+    :nohup => `exec nohup "$0" "$@"`
   }
+
+  args: List<Text> = ["-c", script, copy Str(program), "--listen", "127.0.0.1:{port}"]
+  started = exec.start(exec.any_program("sh", args), exec.Start {
+    output: :pipe,
+    error: if launch is :full_log { :pipe } else { :inherit },
+    group: :new_group,  // Otherwise it would ignore SIGHUP whenever this script does.
+  })
+
+  :started(relay) = take started else panic("the relay didn't start")
+  if Exec.stream(relay, :output)?.next() is none { panic("the relay didn't start") }
+  relay
 }
 
-fn with_relay<E>(port: net.Port, log: LogState, stop_with: unix.SignalKind, check: fn() fails E) {
-  :started(relay) = start_relay(port, log) else panic("the relay didn't start")
-  if Exec.stream(relay, :output)?.next() is none { panic("the relay didn't start") }
+fn stop_relay(relay: exec.Child, signal: unix.SignalKind) {
+  if exec.stop(relay, signal, 10s) is not :exited(0) { panic("the relay didn't stop cleanly") }
+}
 
+fn with_relay<E>(port: net.Port, launch: Launch, stop_with: unix.SignalKind, check: fn() fails E) {
+  relay = start_relay(port, launch)
   check()
+  stop_relay(relay, stop_with)
+}
 
-  if exec.stop(relay, stop_with, 10s) is not :exited(0) { panic("the relay didn't stop cleanly") }
+// A hangup doesn't end a relay that was started under nohup.
+fn check_nohup(port: net.Port) {
+  relay = start_relay(port, :nohup)
+  var ann = join(port, "WRITER ann"), encoder = join(port, "ENCODER")
+  ann.check_reply("TAKEOVER", "OK")
+  if Exec.signal(relay, :hup, false) is not :done { panic("the relay couldn't be signaled") }
+  ann.check_reply("WORDS 0 Still here.", "OK")
+  check_cues(edit encoder, ["Still here."])
+  stop_relay(relay, :term)
 }
 
 fn main() {
   port = settings.port("PORT") else panic("PORT isn't set")
-  with_relay(port, log: :open, stop_with: :term, () => {
+  with_relay(port, :plain, stop_with: :term, () => {
     check_reader_that_stops(port)
     check_handoff_when_full(port)
   })
 
-  with_relay(port, log: :open, stop_with: :term, () => check_words(port))
-  with_relay(port, log: :open, stop_with: :term, () => check_marks(port))
-  with_relay(port, log: :open, stop_with: :int, () => { _ = join(port, "ENCODER") })
-  with_relay(port, log: :full, stop_with: :term, () => check_captions_with_full_log(port))
+  with_relay(port, :plain, stop_with: :term, () => check_words(port))
+  with_relay(port, :plain, stop_with: :term, () => check_marks(port))
+  with_relay(port, :plain, stop_with: :int, () => { _ = join(port, "ENCODER") })
+  with_relay(port, :plain, stop_with: :hup, () => { _ = join(port, "ENCODER") })
+  check_nohup(port)
+  with_relay(port, :full_log, stop_with: :term, () => check_captions_with_full_log(port))
 }
