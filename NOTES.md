@@ -43,5 +43,5 @@
 - After the greeting, blank lines are ignored, a bad line doesn't end the connection, and a client may stay silent for any time. Closing its sending side counts as leaving.
 - There can be 256 connections, and further clients wait. None is kept free, even for a relief writer. A client is dropped if 1 MiB is waiting for it, or it accepts none of what's waiting for 30 seconds.
 - Log lines are dropped if nobody reads them. A paused terminal delays the captions once, for up to about half a second, and a full pipe only delays the exit, by 5 seconds.
-- Nothing is saved. SIGTERM or Ctrl-C closes the connections without airing what's pending, and logs how many lines that was, counting an open one.
+- Nothing is saved. SIGTERM, SIGHUP or Ctrl-C closes the connections without airing what's pending, logs how many lines that was, counting an open one, and exits with code 0. Under `nohup`, SIGHUP is ignored. Other signals that end a process, such as SIGQUIT, do so at once and log nothing.
 - Times count from the relay's start, and the clock can't be set. After a restart, it begins again at 0.

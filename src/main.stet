@@ -21,7 +21,7 @@ data Options is cli.Cli {
 // The exit code is 2 for a bad option, and 1 for any other failure.
 fn main() {
   Options { listen: address } = cli.read<Options>("relay")
-  _ = sockets.until_signal([:term, :int], shutdown_timeout, () => {
+  _ = sockets.until_signal([:term, :int, :hup], shutdown_timeout, () => {
     // Without this, a log that nobody is reading would hold up the captions.
     _serving = serving.begin()
     listener = net.listen(address.host, address.port)
