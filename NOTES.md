@@ -1,15 +1,14 @@
 # Notes
 
 ## Open questions
-- **Where should a mark go when its line is full?** The ticket says that it always joins what came before it, but no line may have over 32 characters (rule 3). Here the last word goes down to a new line with its marks, which keeps both rules. That takes rule 3's "moves" to mean SPEC.md's "reorders". If that word and its marks would be over 32 characters even on a line of their own, rule 3 wins, and the mark starts the next line by itself.
 - **Do a command's name and time count as its words, for a carriage return?** The ticket refuses one between a command's "first word and its last". Here the first word is `CUE` or `WORDS` itself, so a carriage return just before the text gets `bad_text` too. Otherwise `CUE 0`, a carriage return and `UNDO` would air as `UNDO`.
 
 ## Rules that must always hold
 1. Each line goes on air later than the one before it, even across a handoff.
 2. The screen never shows more than two lines at once.
-3. No line has more than 32 characters, and the relay never drops, moves or splits a word that fits on a line.
+3. No line has more than 32 characters, and the relay never drops, reorders or splits a word that fits on a line.
 4. No line or word goes on air before the time that its writer gave it.
-5. While the relay runs, every accepted cue and word airs once, whole and in the order it arrived. The one exception is a word for which its own writer's `UNDO` got `OK`, which never airs. So the outgoing writer's text all airs before any of the incoming writer's.
+5. While the relay runs, every accepted cue and word airs once, whole and in the order that the relay read it. The one exception is a word for which its own writer's `UNDO` got `OK`, which never airs. So the outgoing writer's text all airs before any of the incoming writer's.
 6. Only the writer who took over last can add cues or words, take a word back or close a line.
 7. A mistyped time can't hold up the captions for over 30 seconds, and a client that stops reading can't hold them up at all.
 8. No line stays open for over 4 seconds, or takes a word other than a mark after 3. None stays open past the end of its writer's turn. An open line never airs, and holds up nothing that was queued before it.

@@ -17,7 +17,7 @@ The encoder gets a line such as `CUE 5210 7130 Good evening, and welcome to the`
 ## Protocol
 Messages are lines of UTF-8, and only a line feed ends one. A carriage return at a line's start or end is ignored, and a tab is a space. Times are milliseconds since the relay started.
 
-A client begins with `WRITER name`, `ENCODER` or `OPERATOR`, and gets `WELCOME time`, which tells it the relay's clock. Then each command gets one reply, which may be `ERROR reason`.
+A client begins with `WRITER name`, `ENCODER` or `OPERATOR`, and gets `WELCOME time`, which tells it the relay's clock. Then each command gets one reply, which may be `ERROR reason`. Commands from different connections count in the order that the relay reads them. If it's busy or has been paused, that may not be the order in which they were sent.
 
 | Command | From | Reply |
 |-|-|-|
