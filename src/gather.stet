@@ -215,7 +215,6 @@ pub fn gather(take open: OpenLine?, text: Str, time: Time, now: Time) -> Gathere
       (gathered.open?.opened_at else now) == now
     }
 
-    invariant if is_aged { gathered.has_only_marks_after(words_in(old open).size) }
     invariant if every each in text.word_list() { each.char_count() <= 32 } {
       gathered.keeps_marks_joined(after_line: expired)
         and (gathered.open is not none or gathered.closed.size <= expired)

@@ -120,7 +120,6 @@ fn has_return_between_words(line: Str) -> Bool {
   claim result == (line.parts('\r').count(part => shows_something(part)) > 1)
 
   parts = line.split('\r').list()
-  prove parts.map(part => part.bytes) == line.parts('\r')
   parts.count(part => not is_all_blank(part)) > 1
 }
 

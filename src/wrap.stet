@@ -13,6 +13,7 @@ pub fn wrap(text: Str) -> List<Text> {
 
   var lines = List<Text>()
   for word in text.words() {
+    // The words on the lines so far, and then those that are left, are all of the text's.
     invariant words_on(lines) + _rest.remaining().flat_map(each => pieces_of(each))
       == text.word_list().flat_map(each => pieces_of(each))
 
@@ -35,12 +36,10 @@ fn add_word(edit lines: List<Text>, word: Str) {
     lines.append(pieces)
   } else if edit lines.last() is some(line)
       and line.char_count() + 1 + word.char_count() <= line_width {
-    proof parts_join(word, ' ', word)
     proof parts_join(line, ' ', word)
     line.push(' ')
     line.add(word)
   } else {
-    proof parts_join(word, ' ', word)
     lines.push(word)
   }
 }
@@ -178,13 +177,7 @@ proof fn cut_keeps_accents(word: [u8], next_piece: [u8]) {
   claim if has_accent_at(next_piece, 0) { is_one_letter_filling_line(word[..cut_size(word)]) }
 
   size = cut_size(word)
-  if has_accent_at(next_piece, 0) {
-    prove has_accent_at(word, size)
-    prove size == fitting_size(word)
-    prove every at in 1..size {
-      if word[..size].is_boundary(at) { has_accent_at(word, at) }
-    }
-  }
+  if has_accent_at(next_piece, 0) { prove has_accent_at(word, size) }
 }
 
 proof fn each_is_one_word(pieces: [Text]) {
