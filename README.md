@@ -122,7 +122,7 @@ If the open line has no room for a mark, its last word and any marks after that 
 No index or sum in the relay's own code can fail, apart from its count of connections.
 
 ## What's only tested
-The proofs begin at a whole line from a client, and end when a message is passed to `conns`, which writes to the sockets. They take the time as given. Besides the gaps named above, these are only tested:
+The proofs begin at a whole line from a client, and end when a message is passed to `conns`, which writes to the sockets. They take the time as given, and go by Stet's Unicode tables for which characters are accents or default-ignorable. Besides the gaps named above, these are only tested:
 - Cutting a connection's bytes into lines, matching them to a client, and noticing that it has left.
 - Reading the clock, checking it after each event and whenever a line is due to air or to close, and writing a line at once while many clients keep the relay busy.
 - That a writer's or an operator's greeting is accepted, and that `TAKEOVER` and a bad line each get a reply.
@@ -133,7 +133,7 @@ The proofs begin at a whole line from a client, and end when a message is passed
 - That `>>` starts a new line, that all the pieces of a long word close at once, and that `WORDS` restarts the one-second wait.
 - The timeouts, the limits on connections and names, that neither a client who stops reading nor a full log holds anyone up, and shutdown.
 
-Scripted and generated handoffs run on a simulated network, where the first rule above is checked at every step against what an encoder receives. In some, writers send cues, words and marks and use `UNDO`, clients come and go, and all that each client hears has to match a plain model (src/model.tests) to the millisecond. test/run.stet runs a handoff on the built relay with all its connections in use, and fills its backlog with the longest `WORDS`, both of words and of marks.
+Scripted and generated handoffs run on a simulated network, where the first rule above is checked at every step against what an encoder receives. In some, writers send cues, words and marks and use `UNDO`, clients come and go, and all that each client hears has to match a plain model (src/model.tests) to the millisecond. test/run.stet runs a handoff on the built relay with all its connections in use, and fills its backlog with the longest `WORDS` of words, of marks and of accents. It also sends it SIGHUP, with and without `nohup`.
 
 ## What's checked at run time
 The server panics if its clock is out of range, if a connection that it has accepted doesn't fit, or if data comes from one that it doesn't know. It also checks that a gathered line has a word, though that's proved.

@@ -118,6 +118,21 @@ fn check_marks(port: net.Port) {
   ann.check_reply(longest, "ERROR backlog_full")
 }
 
+// Sends the longest lines of blanks, of carriage returns and of accents.
+fn check_odd_text(port: net.Port) {
+  var ann = join(port, "WRITER ann"), encoder = join(port, "ENCODER")
+  ann.check_reply("TAKEOVER", "OK")
+  ann.check_reply("CUE 0" + " \u{a0}".repeat(339), "ERROR bad_text")
+  ann.check_reply("CUE 0" + "\ra".repeat(509), "ERROR bad_text")
+  ann.check_reply("CUE 0 Clear." + "\r".repeat(1011), "OK")
+  check_cues(edit encoder, ["Clear."])
+
+  // Each of these makes 16 lines, and no cut can avoid an accent.
+  longest = "WORDS 30000 e" + "\u{301}".repeat(505)
+  for _ in 0..8 { ann.check_reply(longest, "OK") }
+  ann.check_reply(longest, "ERROR backlog_full")
+}
+
 fn check_cues(edit encoder: Client, wanted: [Str]) {
   var last_start = -1, ends = List<Int>()
   for text in wanted {
@@ -185,6 +200,7 @@ fn main() {
 
   with_relay(port, :plain, stop_with: :term, () => check_words(port))
   with_relay(port, :plain, stop_with: :term, () => check_marks(port))
+  with_relay(port, :plain, stop_with: :term, () => check_odd_text(port))
   with_relay(port, :plain, stop_with: :int, () => { _ = join(port, "ENCODER") })
   with_relay(port, :plain, stop_with: :hup, () => { _ = join(port, "ENCODER") })
   check_nohup(port)
