@@ -60,7 +60,7 @@ In both `CUE` and `WORDS`, a word of over 32 characters is cut, and each piece s
 ### Writing word by word
 Each cue gets lines of its own, so send single words by `WORDS`. They're gathered in an open line, which can be corrected, and doesn't air until it closes. That happens at the first of these:
 - The next word would take it past 32 characters, or begins with `>>`, which marks a new speaker. That word opens the next line. A mark brings its word along, as described below.
-- The line has been open for 3 seconds, and a word comes that isn't a mark. That word opens the next line. Until then, marks and `UNDO` reach the line as usual.
+- The line has been open for 3 seconds, and a word comes that isn't a mark. That word opens the next line. Until the line closes, marks and `UNDO` reach it as usual.
 - A second has passed since the last accepted `WORDS` or `UNDO`, or 4 seconds since the line was opened. Both waits go by the relay's clock, and a command that arrives just as one ends finds the line closed.
 - The writer sends `BREAK`, or a `CUE` that's accepted, whose lines come after it.
 - Another writer takes over, or she disconnects.
