@@ -1,8 +1,5 @@
 # Notes
 
-## Open questions
-- **Do a command's name and time count as its words, for a carriage return?** The ticket refuses one between a command's "first word and its last". Here the first word is `CUE` or `WORDS` itself, so a carriage return just before the text gets `bad_text` too. Otherwise `CUE 0`, a carriage return and `UNDO` would air as `UNDO`.
-
 ## Rules that must always hold
 1. Each line goes on air later than the one before it, even across a handoff.
 2. The screen never shows more than two lines at once.
@@ -28,7 +25,7 @@
 - A character is a Unicode code point. Runs of ASCII white space, and of other spaces such as em and ideographic ones, become one plain space. A no-break space is part of its word, unless that has nothing but blanks. A cut adds no hyphen.
 - Text without ordinary spaces is cut as one long word. So in Japanese, or between no-break or zero-width spaces, a cut can fall inside a word.
 - Blanks only count as a space in the text, and not around a command's name or time. Words are checked before they're cut, so a piece of a long word can be all blanks.
-- A carriage return between words gets `bad_text` even if the time is bad too. One that only blanks follow is at the end, and is ignored.
+- A command's name and time count as its words, so a carriage return just before the text of a `CUE` or `WORDS` gets `bad_text`, even if the time is bad too. One that only blanks follow is at the end, and is ignored.
 - Text is also unprintable if it has a line or paragraph separator, or a private-use character from U+10FE80 to U+10FEFF. Joiners and no-break spaces are allowed in text. A control character or a direction mark is refused even as a word by itself, though it may also be a blank.
 - A takeover needs nobody's consent and is never refused, so any connected writer can replace one whose connection has hung.
 - A writer's pending text is all that the relay has accepted and not yet aired, including her open line. A cue or words that are still on the wire when someone takes over are refused whole, and she's told.
