@@ -724,12 +724,13 @@ fn word_by_word(text: Str, gap_ms: Int) -> List<Client> {
   List.filled_by(words.size, n => says("ann", 1000 + n * gap_ms, "WORDS 0 {words[n]}"))
 }
 
-// Runs a script after an encoder, ann and bob have connected, and ann has taken over.
+// Runs a script after an encoder, an operator, ann and bob have connected, and ann has taken over.
 fn in_studio(script: [Client]) -> Transcripts {
   cast: List<Client> = [
     client("screen", "ENCODER", []),
     writer("ann", [send(100, "TAKEOVER\n")]),
     writer("bob", []),
+    client("op", "OPERATOR", []),
   ]
 
   transcripts(5m, cast + script)
@@ -1062,4 +1063,85 @@ test "a command that follows a carriage return doesn't air as text" {
 
   expect run.replies("ann") == ["OK", "ERROR bad_text", "ERROR bad_text", "OK"]
   expect aired_cues() == ["CUE 2300 3300 The cat ran away"]
+}
+
+test "a new speaker doesn't start a line in a cue" {
+  run = in_studio([says("ann", 1000, "CUE 0 Over to you. >> Thanks")])
+  expect run.replies("ann") == oks(1)
+  expect aired_cues() == ["CUE 1000 2320 Over to you. >> Thanks"]
+}
+
+test "a word that replaces another after three seconds opens the next line" {
+  run = in_studio(
+    word_by_word("It is a slow dog", gap_ms: 700)
+      + [says("ann", 4200, "UNDO"), says("ann", 4500, "WORDS 0 day")]
+  )
+
+  expect run.replies("ann") == oks(7)
+  expect aired_cues() == ["CUE 4500 5500 It is a slow", "CUE 5500 6500 day"]
+}
+
+test "a word that goes down with its mark after three seconds is on a line that takes words" {
+  run = in_studio([
+    says("ann", 1000, "WORDS 0 And what else"),
+    says("ann", 1900, "WORDS 0 can you tell"),
+    says("ann", 2800, "WORDS 0 us"),
+    says("ann", 3700, "WORDS 0 of"),
+    says("ann", 4300, "WORDS 0 ?"),
+    says("ann", 5200, "WORDS 0 Well"),
+  ])
+
+  expect run.replies("ann") == oks(6)
+  expect aired_cues() == ["CUE 4300 6040 And what else can you tell us", "CUE 6200 7200 of? Well"]
+}
+
+test "a mark joins its word across a word of blanks, and isn't a mark if it has a blank" {
+  run = in_studio([
+    says("ann", 1000, "WORDS 0 Yes \u{200b} . No .\u{200b}"),
+    says("ann", 1500, "WORDS 0 \u{200b}"),
+  ])
+
+  expect run.replies("ann") == ["OK", "ERROR bad_text"]
+  expect aired_cues() == ["CUE 2000 3000 Yes. No .\u{200b}"]
+}
+
+test "only ASCII white space is a space around a command's name and time" {
+  run = in_studio([
+    says("ann", 1000, "CUE\u{3000}0 x"),
+    says("ann", 1100, "\u{feff}STATUS"),
+    says("ann", 1200, "\u{200b}"),
+    says("ann", 1300, "CUE 0\u{3000}x"),
+    says("ann", 1400, " \t\r"),
+  ])
+
+  expect run.replies("ann") == List.filled(3, Text("ERROR bad_command")) + ["ERROR bad_time"]
+  expect aired_cues().is_empty()
+}
+
+test "a command's spelling is checked first, then who sent it, and then how far ahead it is" {
+  run = in_studio([
+    says("bob", 1000, "WORDS 99000 x\nCUE soon x"),
+    says("op", 1000, "CUE 0\nCUE 99000 x"),
+  ])
+
+  expect run.replies("bob") == ["ERROR not_your_turn", "ERROR bad_time"]
+  expect run.replies("op") == ["ERROR bad_text", "ERROR not_a_writer"]
+  expect aired_cues().is_empty()
+}
+
+test "a line that airs while no encoder is connected isn't replayed, and still takes up room" {
+  run = in_studio([
+    Client { name: "screen", steps: [Step { after_ms: 500, action: :close }] },
+    says("ann", 1000, "CUE 0 one"),
+    Client {
+      name: "spare",
+      steps: [Step { after_ms: 1200, action: :dial(relay_port) }, send(0, "ENCODER\n")],
+    },
+    says("ann", 1300, "CUE 0 two"),
+    says("ann", 1400, "CUE 0 three"),
+  ])
+
+  expect run.replies("ann") == oks(3)
+  expect run.heard.get("spare")
+    == ["1200 WELCOME 1200", "1300 CUE 1300 2300 two", "2000 CUE 2000 3000 three"]
 }
