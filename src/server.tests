@@ -6,8 +6,36 @@ import ./model { Model }
 
 const relay_port = 7000
 
+with fake_net
+
+fn dial(after_ms: Int) -> Step { Step { after_ms, action: :dial(relay_port) } }
+
+fn client(name: Str, greeting: Str, steps: [Step]) -> Client {
+  opening: List<Step> = [dial(0), send(0, "{greeting}\n")]
+  Client { name, steps: opening + steps }
+}
+
+fn writer(name: Str, steps: [Step]) -> Client { client(name, "WRITER {name}", steps) }
+
+// Sends a line when the relay's clock reads `at`.
+fn says(peer: Str, at: Int, line: Str) -> Client {
+  Client { name: peer, steps: [send(at, "{line}\n")] }
+}
+
+// Returns ann's script for sending each word by itself, from 1000 on.
+fn word_by_word(text: Str, gap_ms: Int) -> List<Client> {
+  words = text.words().list()
+  List.filled_by(words.size, n => says("ann", 1000 + n * gap_ms, "WORDS 0 {words[n]}"))
+}
+
 // A line as the encoder received it, at the time `at`.
 data Seen { at: Int, start: Int, end: Int, text: Text }
+
+fn parse_seen(at: Int, line: Str) -> Seen? {
+  words = line.words().list()
+  ["CUE", start, end, _, ..] = words else return none
+  Seen { at, start: try start.to_int(), end: try end.to_int(), text: words[3..].join(" ") }
+}
 
 type Recording { lines: List<Seen> = [] }
 
@@ -16,8 +44,6 @@ fn Recording.add(edit self, take line: Seen) { @lines.push(line) }
 fn Recording.all(self) -> List<Seen> { @lines }
 
 shared port Encoder = Recording { add, all }
-
-with fake_net, Encoder = Recording {}
 
 // This uses only what came over the wire, and none of the relay's own code.
 fn is_screen_valid() -> Bool {
@@ -31,68 +57,120 @@ fn is_screen_valid() -> Bool {
   true
 }
 
-fn parse_seen(at: Int, line: Str) -> Seen? {
-  words = line.words().list()
-  ["CUE", start, end, _, ..] = words else return none
-  Seen { at, start: try start.to_int(), end: try end.to_int(), text: words[3..].join(" ") }
+// Work takes no time in a simulation, so this makes each look at the clock take some.
+type BusyClock { work_time: Duration }
+
+BusyClock is Clock {
+  forward now, monotonic_micros
+
+  fn monotonic(self) -> MonotonicTime {
+    if @work_time > 0s { sim.block_core(@work_time) }
+    Clock.monotonic()
+  }
 }
 
-fn client(name: Str, greeting: Str, steps: [Step]) -> Client {
-  opening: List<Step> = [Step { action: :dial(relay_port) }, send(0, "{greeting}\n")]
-  Client { name, steps: opening + steps }
-}
+data Heard { at: Int, peer: Text, line: Text }
 
-fn writer(name: Str, steps: [Step]) -> Client { client(name, "WRITER {name}", steps) }
+// `aired` is what the encoder showed, and `heard` is every line that any client received.
+data Transcripts { aired: List<Seen>, heard: List<Heard>, traffic: List<fake_net.Traffic> }
 
-// Runs a program with these clients and an encoder, and checks the screen at every step. Returns
-// the lines that each of the clients received, after its welcome.
+// Runs a program with these clients and a peer named "encoder", whose screen is checked at every
+// step.
 //
 // An encoder misses what airs before its greeting has arrived, so the other clients start when it
-// has been welcomed. A timer that's named after each script's index does that.
-fn broadcast(length: Duration, clients: [Client]) -> Map<Text, List<Text>> {
-  var heard = Map.of(clients, each => (each.name, List<Text>()))
+// has been welcomed, which is at 0 unless something is slow. A timer that's named after each
+// script's index does that.
+fn broadcast(
+  length: Duration,
+  clients: [Client],
+  faults: fake_net.Faults = fake_net.no_faults,
+  work_time: Duration = 0s,
+) -> Transcripts {
+  Network.set_faults(faults)
+  var heard = List<Heard>()
 
   // A simulation may start the relay's task late, so the port is opened before anyone dials.
-  listener = net.listen("127.0.0.1", 7000)
-  outcome = always(is_screen_valid, () => {
-    with_peers(
-      length,
-      [],
-      [client("encoder", "ENCODER", [])],
-      (event, received) => {
-        if event.kind is :timer {
-          script = clients[event.peer.to_int() else panic("a timer is named by an index")]
-          return script.steps.map(step => Step { ..step, peer: script.name })
-        }
-
-        var timers = List<Step>()
-        while test_peers.read_line(edit received) is some(bytes) {
-          line = bytes.utf8_lossy()
-          if line.starts_with("WELCOME ") {
-            if event.peer != "encoder" { continue }
-            timers = List.filled_by(clients.size, index => Step { action: :wake, peer: "{index}" })
-          } else if event.peer == "encoder" {
-            Encoder.add(parse_seen(event.at_ms, line) else panic("the encoder got {line}"))
-          } else {
-            heard.get_or_insert(event.peer, []).push(line)
+  listener = net.listen("127.0.0.1", relay_port)
+  with Encoder = Recording {} {
+    outcome = always(is_screen_valid, () => {
+      with_peers(
+        length,
+        [],
+        [client("encoder", "ENCODER", [])],
+        (event, received) => {
+          if event.kind is :timer {
+            script = clients[event.peer.to_int() else panic("a timer is named by an index")]
+            return script.steps.map(step => Step { ..step, peer: script.name })
           }
-        }
 
-        timers
-      },
-      () => serve(listener),
-    )
-  })
+          var timers = List<Step>()
+          while test_peers.read_line(edit received) is some(bytes) {
+            line = bytes.utf8_lossy()
+            heard.push(Heard { at: event.at_ms, peer: event.peer, line })
+            if event.peer != "encoder" { continue }
+            if line.starts_with("WELCOME ") {
+              timers =
+                List.filled_by(clients.size, index => Step { action: :wake, peer: "{index}" })
+            } else {
+              Encoder.add(parse_seen(event.at_ms, line) else panic("the encoder got {line}"))
+            }
+          }
 
-  expect outcome.unfinished_steps.is_empty()
-  heard
+          timers
+        },
+        () => with Clock = BusyClock { work_time } { serve(listener) },
+      )
+    })
+
+    expect outcome.unfinished_steps.is_empty()
+    Transcripts { aired: Encoder.all(), heard, traffic: outcome.traffic }
+  }
 }
 
-fn aired_text() -> List<Text> { Encoder.all().map(line => line.text) }
+// Runs a script after the encoder, an operator, ann and bob have connected, and ann has taken over.
+// What they hear in that opening is the same for every script, so it's left out.
+fn in_studio(script: [Client]) -> Transcripts {
+  opening_ends_at = 100
+  cast: List<Client> = [
+    writer("ann", [send(opening_ends_at, "TAKEOVER\n")]),
+    writer("bob", []),
+    client("op", "OPERATOR", []),
+  ]
+
+  var run = broadcast(5m, cast + script)
+  run.heard.retain(heard => heard.at > opening_ends_at)
+  run
+}
+
+// Returns the lines that a peer received, each after the time at which it came.
+fn Transcripts.timed_lines(self, peer: Str) -> List<Text> {
+  @heard.filter(heard => heard.peer == peer).map(heard => "{heard.at} {heard.line}")
+}
+
+// Returns the lines that a peer received, apart from its welcome.
+fn Transcripts.lines(self, peer: Str) -> List<Text> {
+  @heard
+    .filter(heard => heard.peer == peer and not heard.line.starts_with("WELCOME "))
+    .map(heard => heard.line)
+}
+
+// Returns the replies to a writer's or an operator's commands.
+fn Transcripts.replies(self, peer: Str) -> List<Text> {
+  @lines(peer).filter(line => not line.starts_with("LIVE ") and not line.starts_with("RELIEVED "))
+}
+
+fn oks(count: Int) -> List<Text> { List.filled(count, "OK") }
+
+fn Transcripts.aired_text(self) -> List<Text> { @aired.map(line => line.text) }
+
+// Returns what the encoder was sent. Each line has to arrive just as it starts.
+fn Transcripts.aired_cues(self) -> List<Text> {
+  for line in @aired { expect line.at == line.start }
+  @aired.map(line => "CUE {line.start} {line.end} {line.text}")
+}
 
 test "a shift changes in mid-sentence, with late and out-of-order cues" {
-  Network.set_faults(fake_net.no_faults)
-  heard = broadcast(20s, [
+  run = broadcast(20s, [
     writer("ann", [
       send(100, "TAKEOVER\n"),
       send(900, "CUE 1500 Good evening.\n"),
@@ -108,7 +186,7 @@ test "a shift changes in mid-sentence, with late and out-of-order cues" {
     client("op", "OPERATOR", [send(2350, "STATUS\n")]),
   ])
 
-  expect Encoder.all().map(line => (line.start, line.end, line.text)) == [
+  expect run.aired.map(line => (line.start, line.end, line.text)) == [
     (1500, 2500, "Good evening."),
     (2000, 3920, "The river has burst its banks in"),
     (2500, 3920, "three towns,"),
@@ -117,7 +195,7 @@ test "a shift changes in mid-sentence, with late and out-of-order cues" {
     (9000, 10000, "Now sport."),
   ]
 
-  expect heard.get("ann") == [
+  expect run.lines("ann") == [
     "LIVE -",
     "OK",
     "LIVE ann",
@@ -128,7 +206,7 @@ test "a shift changes in mid-sentence, with late and out-of-order cues" {
     "ERROR not_your_turn",
     "LIVE bob",
   ]
-  expect heard.get("op") == [
+  expect run.lines("op") == [
     "LIVE -",
     "LIVE ann",
     "STATUS clock=2350 live=ann turn=bob pending=3 encoders=1",
@@ -143,17 +221,17 @@ fn shift(name: Str, takes_over_after_ms: Int) -> List<Step> {
 }
 
 // Returns which of a writer's cues were accepted. Her first reply is to her takeover.
-fn accepted_cues(name: Str, heard: [Text]) -> List<Text> {
-  replies = heard.filter(line => line == "OK" or line.starts_with("ERROR "))
+fn accepted_cues(run: Transcripts, name: Str) -> List<Text> {
+  replies = run.replies(name)
   expect replies.size == 5 and replies[0] == "OK"
   List.filled_by(4, n => n).filter(n => replies[n + 1] == "OK").map(n => "{name}{n}")
 }
 
 // Returns the writers in the order they took over, going by who each was told had relieved her.
-fn shift_order(heard: Map<Text, List<Text>>) -> List<Text> {
-  var order = heard.keys().filter(name => not heard.any((_, lines) => lines.has("RELIEVED {name}")))
+fn shift_order(run: Transcripts, writers: [Text]) -> List<Text> {
+  var order = writers.filter(name => not run.heard.any(heard => heard.line == "RELIEVED {name}"))
   expect order.size == 1
-  while heard.get(order[order.size - 1])?.first_where(line => line.starts_with("RELIEVED "))
+  while run.lines(order[order.size - 1]).first_where(line => line.starts_with("RELIEVED "))
       is some(line) {
     order.push(line.trim_prefix("RELIEVED "))
   }
@@ -162,18 +240,20 @@ fn shift_order(heard: Map<Text, List<Text>>) -> List<Text> {
 }
 
 test "when two relief writers race for a handoff, each accepted cue airs once, shift by shift" {
-  heard = simulate(only: [], () => {
-    Network.set_faults(fake_net.Faults { short_io_per_1000: 300, max_delay_ms: 150 })
-    broadcast(20s, [
+  faults = fake_net.Faults { short_io_per_1000: 300, max_delay_ms: 150 }
+  run = simulate(only: [], () => {
+    writers = [
       writer("ann", shift("ann", 1000)),
       writer("bob", shift("bob", 1500)),
       writer("cat", shift("cat", 1500 + 200 * Sim.below(3))),
-    ])
+    ]
+
+    broadcast(20s, writers, faults)
   })
 
-  shifts = shift_order(heard).map(name => accepted_cues(name, heard.get(name) else []))
+  shifts = shift_order(run, ["ann", "bob", "cat"]).map(name => accepted_cues(run, name))
   expect shifts.size == 3 and shifts[2].size == 4
-  expect aired_text() == shifts[0] + shifts[1] + shifts[2]
+  expect run.aired_text() == shifts[0] + shifts[1] + shifts[2]
 }
 
 type WriterNumber = Int where 0 <= it <= 2
@@ -187,7 +267,6 @@ type Moves = List<Move> where it.size <= 25
 test "whatever the writers do, the words that air are those sent in turn, and none is early" (
   moves: Moves,
 ) {
-  Network.set_faults(fake_net.no_faults)
   var clients = List.filled_by(3, n => writer("w{n}", []))
   clients.push(Client { name: "w0", steps: [send(50, "TAKEOVER\n")] })
   var now = 100, turn: Int? = 0, wanted = List<(Text, Int)>()
@@ -207,15 +286,15 @@ test "whatever the writers do, the words that air are those sent in turn, and no
       }
       :reconnect => {
         if turn == move.writer { turn = none }
-        [Step { after_ms: now, action: :dial(relay_port) }, send(0, "WRITER {name}\n")]
+        [dial(now), send(0, "WRITER {name}\n")]
       }
     }
 
     clients.push(Client { name, steps })
   }
 
-  _ = broadcast(5m, clients)
-  aired = Encoder.all().flat_map(line => line.text.words().map(word => (Text(word), line.start)))
+  run = broadcast(5m, clients)
+  aired = run.aired.flat_map(line => line.text.words().map(word => (Text(word), line.start)))
   expect aired.map(word => word.0) == wanted.map(word => word.0)
   for index, (_, start) in aired { expect start >= wanted[index].1 }
 }
@@ -236,7 +315,6 @@ type SpacedWords = List<(WordSize, u8)> where 1 <= it.size <= 12
 test "whichever spaces come between words that fit on a line, each airs whole" (
   drawn: SpacedWords,
 ) {
-  Network.set_faults(fake_net.no_faults)
   var text = "", words = List<Text>()
   for (size, pick) in drawn {
     word = "é".repeat(size)
@@ -244,53 +322,8 @@ test "whichever spaces come between words that fit on a line, each airs whole" (
     text.add("{word}{spaces[Int(pick) % spaces.size]}")
   }
 
-  _ = broadcast(20s, [writer("ann", [send(100, "TAKEOVER\nCUE 0 {text}\n")])])
-  expect aired_text().join(" ") == words.join(" ")
-}
-
-// Work takes no time in a simulation, so this makes each look at the clock take some.
-type BusyClock { work_time: Duration }
-
-BusyClock is Clock {
-  forward now, monotonic_micros
-
-  fn monotonic(self) -> MonotonicTime {
-    if @work_time > 0s { sim.block_core(@work_time) }
-    Clock.monotonic()
-  }
-}
-
-// `heard` has the lines that each client received, each after the time at which it came.
-data Transcripts { heard: Map<Text, List<Text>>, traffic: List<fake_net.Traffic> }
-
-// Runs a program with just these clients. The screen is checked at every step, as the peer "screen"
-// sees it.
-fn transcripts(length: Duration, clients: [Client], work_time: Duration = 0s) -> Transcripts {
-  Network.set_faults(fake_net.no_faults)
-  var heard = Map<Text, List<Text>>()
-  listener = net.listen("127.0.0.1", 7000)
-  outcome = always(is_screen_valid, () => {
-    with_peers(
-      length,
-      [],
-      clients,
-      (event, received) => {
-        while test_peers.read_line(edit received) is some(bytes) {
-          line = bytes.utf8_lossy()
-          heard.get_or_insert(event.peer, []).push("{event.at_ms} {line}")
-          if event.peer == "screen" and parse_seen(event.at_ms, line) is some(seen) {
-            Encoder.add(seen)
-          }
-        }
-
-        []
-      },
-      () => with Clock = BusyClock { work_time } { serve(listener) },
-    )
-  })
-
-  expect outcome.unfinished_steps.is_empty()
-  Transcripts { heard, traffic: outcome.traffic }
+  run = broadcast(20s, [writer("ann", [send(100, "TAKEOVER\nCUE 0 {text}\n")])])
+  expect run.aired_text().join(" ") == words.join(" ")
 }
 
 // A seat is taken by one connection after another. Two of the writers have the same name.
@@ -361,7 +394,7 @@ fn Rehearsal.act(edit self, peer: Str, take action: test_peers.Action) {
 fn Rehearsal.say(edit self, peer: Str, line: Str) { @act(peer, :send(concat([line, "\n"]))) }
 
 fn Rehearsal.join(edit self, peer: Str, greeting: Str) {
-  opening: List<Step> = [Step { after_ms: @model.now, action: :dial(relay_port) }]
+  opening: List<Step> = [dial(@model.now)]
   @scripts.push(Client { name: peer, steps: opening + [send(0, "{greeting}\n")] })
   @model.join(peer, greeting)
   @model.wait(1)
@@ -479,21 +512,22 @@ fn Rehearsal.perform(edit self, deed: Deed) {
 // Seats everyone, and gives ann the turn.
 fn Rehearsal.new() -> Rehearsal {
   var rehearsal = Rehearsal {}
-  rehearsal.join("screen", "ENCODER")
+  rehearsal.model.join("encoder", "ENCODER")  // `broadcast` connects this one.
+  rehearsal.model.wait(1)
   for seat in Seat.all { _ = rehearsal.peer_at(seat) }
   rehearsal.perform(:take_over(:ann))
   rehearsal
 }
 
 // Runs the scripts on the real relay. Returns what each client heard, which the model has to match.
-fn Rehearsal.check(edit self) -> Map<Text, List<Text>> {
+fn Rehearsal.check(edit self) -> Transcripts {
   @model.wait_until_all_aired()
-  heard = transcripts(20m, @scripts).heard
-  for peer, lines in @model.heard { expect (peer, heard.get(peer)) == (peer, some(lines)) }
-  heard
+  run = broadcast(20m, @scripts)
+  for peer, lines in @model.heard { expect (peer, run.timed_lines(peer)) == (peer, lines) }
+  run
 }
 
-fn check_against_model(deeds: [(Pause, Deed)]) -> Map<Text, List<Text>> {
+fn check_against_model(deeds: [(Pause, Deed)]) -> Transcripts {
   var rehearsal = Rehearsal()
   for (pause, deed) in deeds {
     rehearsal.model.wait(pause + 1)
@@ -509,7 +543,7 @@ test "every client hears just what the model says, at the same millisecond" (dee
 
 test "a full backlog airs through a handoff and a change of encoders, as the model says" {
   floods: List<(Pause, Deed)> = List.filled(5, (0, Deed.cue_in_turn(:longest, :flood)))
-  heard = check_against_model(
+  run = check_against_model(
     floods + [
       (0, :take_over(:bob)),
       (0, :cue_in_turn(:near(0), :phrase(2))),
@@ -520,7 +554,7 @@ test "a full backlog airs through a handoff and a change of encoders, as the mod
     ]
   )
 
-  expect heard.any((_, lines) => lines.any(line => line.ends_with("ERROR backlog_full")))
+  expect run.heard.any(heard => heard.line == "ERROR backlog_full")
 }
 
 type Correction = word(Offset) | mark(Offset) | undo
@@ -593,17 +627,17 @@ test "words are accepted and refused at the edge of a full backlog, as the model
   strokes: Strokes,
 ) {
   cues: List<(Pause, Deed)> = List.filled(125, (0, Deed.cue_in_turn(:longest, :phrase(1))))
-  heard = check_against_model(
+  run = check_against_model(
     cues + [(0, :status(:operator)), (0, :strokes_in_turn(strokes)), (0, :status(:bob))]
   )
 
-  expect heard.any((_, lines) => lines.any(line => line.contains(" pending=125 ")))
+  expect run.heard.any(heard => heard.line.contains(" pending=125 "))
 }
 
 // Returns when the relay first read or wrote this text. A busy relay delays the simulated peers
 // too, so what they hear can't show that.
-fn Transcripts.time_on_wire(self, text: Str) -> Int {
-  first = @traffic.first_where(each => {
+fn time_on_wire(run: Transcripts, text: Str) -> Int {
+  first = run.traffic.first_where(each => {
     each.side is :server
       and each.kind is :sent(bytes) | :received(bytes, _)
       and bytes.contains(text)
@@ -612,9 +646,9 @@ fn Transcripts.time_on_wire(self, text: Str) -> Int {
   first?.at else panic("the relay never read or wrote {text}")
 }
 
-fn Transcripts.status_clock(self, peer: Str) -> Int? {
-  line = try @heard.get(peer)?.first_where(each => each.contains("STATUS"))
-  (try line.words().get(2)).trim_prefix("clock=").to_int()
+fn status_clock(run: Transcripts, peer: Str) -> Int? {
+  line = try run.replies(peer).first_where(each => each.starts_with("STATUS "))
+  (try line.words().get(1)).trim_prefix("clock=").to_int()
 }
 
 test "lines that fall due in a busy round reach the encoder without waiting for it to end" {
@@ -623,74 +657,74 @@ test "lines that fall due in a busy round reach the encoder without waiting for 
     send(5000, "STATUS\n"),
     send(50, "DANCE\n"),
   ]))
-  newcomer = Client {
-    name: "newcomer",
-    steps: [Step { after_ms: 5000, action: :dial(relay_port) }, send(0, "OPERATOR\n")],
-  }
+  newcomer = Client { name: "newcomer", steps: [dial(5000), send(0, "OPERATOR\n")] }
 
-  clients = [client("screen", "ENCODER", []), writer("ann", [cues]), newcomer] + crowd
-  run = transcripts(20s, clients, work_time: 1ms)
+  clients = [writer("ann", [cues]), newcomer] + crowd
+  run = broadcast(20s, clients, work_time: 1ms)
 
   // The round begins at 5000, and each of its events takes 3 ms.
-  last_event_at = run.status_clock("op199") else panic("op199 got no status")
-  expect aired_text() == ["One.", "Two."]
-  expect 5100 <= Encoder.all()[0].start <= 5103
-  for line in Encoder.all() {
-    expect run.time_on_wire("CUE {line.start} {line.end} ") < last_event_at
+  last_event_at = status_clock(run, "op199") else panic("op199 got no status")
+  expect run.aired_text() == ["One.", "Two."]
+  expect 5100 <= run.aired[0].start <= 5103
+  for line in run.aired {
+    expect time_on_wire(run, "CUE {line.start} {line.end} ") < last_event_at
   }
 
   // The rest of the round keeps its order.
-  expect crowd.map(operator => run.status_clock(operator.name) else 0).is_sorted()
+  expect crowd.map(operator => status_clock(run, operator.name) else 0).is_sorted()
 
   // Nothing more is read until the round is over, and then nobody is left out.
-  expect run.time_on_wire("DANCE") > last_event_at
-  expect (run.heard.get("newcomer") else []).any(line => line.ends_with("LIVE ann"))
+  expect time_on_wire(run, "DANCE") > last_event_at
+  expect run.lines("newcomer").has("LIVE ann")
   for operator in crowd {
-    replies = (run.heard.get(operator.name) else []).last_items(2)
-    expect replies[0].contains(" STATUS ") and replies[1].ends_with(" ERROR bad_command")
+    replies = run.lines(operator.name).last_items(2)
+    expect replies[0].starts_with("STATUS ") and replies[1] == "ERROR bad_command"
   }
 }
 
 test "each of the takeovers in one round is announced" {
-  run = transcripts(5s, [
+  run = broadcast(5s, [
     writer("ann", [send(1000, "TAKEOVER\n")]),
     writer("bob", [send(1000, "TAKEOVER\n")]),
     client("op", "OPERATOR", []),
   ])
 
-  expect run.heard.get("op") == ["0 WELCOME 0", "0 LIVE -", "1000 LIVE ann", "1000 LIVE bob"]
+  expect run.timed_lines("op") == ["0 WELCOME 0", "0 LIVE -", "1000 LIVE ann", "1000 LIVE bob"]
 }
 
 test "clients can leave in any way during a busy round in which a line airs" {
   exit = Step { action: each(test_peers.Action.close, :shutdown, :reset) }
   crowd = List.filled_by(50, n => client("backup{n}", "ENCODER", [send(5000, "STATUS\n"), exit]))
   others = [
-    client("screen", "ENCODER", []),
+    client("standby", "ENCODER", []),
     writer("ann", [send(3000, "TAKEOVER\nCUE 5100 One.\n"), Step { ..exit, after_ms: 2000 }]),
     writer("bob", [send(8000, "TAKEOVER\nCUE 0 Two.\n")]),
     client("op", "OPERATOR", [send(15_000, "STATUS\n")]),
   ]
 
-  run = transcripts(20s, crowd + others, work_time: 1ms)
-  expect aired_text() == ["One.", "Two."]
-  expect run.heard.get("op")?.last()?.ends_with("live=bob turn=bob pending=0 encoders=1") == true
+  run = broadcast(20s, crowd + others, work_time: 1ms)
+  expect run.aired_text() == ["One.", "Two."]
+
+  // One encoder connected before those that leave, and this one after them.
+  expect run.lines("standby") == run.lines("encoder")
+  expect run.lines("op").last()?.ends_with("live=bob turn=bob pending=0 encoders=2") == true
 }
 
 test "a writer who closes her sending side still gets her replies, and loses the turn" {
-  run = transcripts(5s, [
-    client("screen", "ENCODER", []),
+  run = broadcast(5s, [
     writer("ann", [send(1000, "TAKEOVER\nCUE 2000 Goodnight.\n"), Step { action: :shutdown }]),
     client("op", "OPERATOR", [send(1500, "STATUS\n")]),
   ])
 
-  expect run.heard.get("ann") == ["0 WELCOME 0", "0 LIVE -", "1000 OK", "1000 OK", "1000 LIVE ann"]
-  expect run.heard.get("op")?.last_items(2)
+  expect run.timed_lines("ann")
+    == ["0 WELCOME 0", "0 LIVE -", "1000 OK", "1000 OK", "1000 LIVE ann"]
+  expect run.timed_lines("op").last_items(2)
     == ["1500 STATUS clock=1500 live=ann turn=- pending=1 encoders=1", "2000 LIVE -"]
-  expect aired_text() == ["Goodnight."]
+  expect run.aired_text() == ["Goodnight."]
 }
 
 test "a writer who has stopped reading loses the turn as soon as she closes her sending side" {
-  run = transcripts(5s, [
+  run = broadcast(5s, [
     writer("ann", [
       Step { after_ms: 500, action: :limit_reads(0, 0) },
       send(500, "TAKEOVER\n" + "STATUS\n".repeat(4000)),
@@ -699,79 +733,37 @@ test "a writer who has stopped reading loses the turn as soon as she closes her 
     client("op", "OPERATOR", []),
   ])
 
-  expect run.heard.get("op") == ["0 WELCOME 0", "0 LIVE -", "1000 LIVE ann", "2000 LIVE -"]
+  expect run.timed_lines("op") == ["0 WELCOME 0", "0 LIVE -", "1000 LIVE ann", "2000 LIVE -"]
 }
 
 test "a client that's silent doesn't delay a line, and is turned away at exactly ten seconds" {
-  run = transcripts(20s, [
-    client("screen", "ENCODER", []),
-    Client { name: "silent", steps: [Step { after_ms: 100, action: :dial(relay_port) }] },
+  run = broadcast(20s, [
+    Client { name: "silent", steps: [dial(100)] },
     writer("ann", [send(1000, "TAKEOVER\nCUE 2000 Before.\nCUE 15000 After.\n")]),
   ])
 
-  expect run.heard.get("silent") == ["10100 ERROR bad_greeting"]
-  expect Encoder.all().map(line => line.at) == [2000, 15_000]
+  expect run.timed_lines("silent") == ["10100 ERROR bad_greeting"]
+  expect run.aired.map(line => line.at) == [2000, 15_000]
 }
-
-// Sends a line when the relay's clock reads `at`.
-fn says(peer: Str, at: Int, line: Str) -> Client {
-  Client { name: peer, steps: [send(at, "{line}\n")] }
-}
-
-// Returns ann's script for sending each word by itself, from 1000 on.
-fn word_by_word(text: Str, gap_ms: Int) -> List<Client> {
-  words = text.words().list()
-  List.filled_by(words.size, n => says("ann", 1000 + n * gap_ms, "WORDS 0 {words[n]}"))
-}
-
-// Runs a script after an encoder, an operator, ann and bob have connected, and ann has taken over.
-fn in_studio(script: [Client]) -> Transcripts {
-  cast: List<Client> = [
-    client("screen", "ENCODER", []),
-    writer("ann", [send(100, "TAKEOVER\n")]),
-    writer("bob", []),
-    client("op", "OPERATOR", []),
-  ]
-
-  transcripts(5m, cast + script)
-}
-
-// Returns the replies to a peer's commands in the script, without their times.
-fn Transcripts.replies(self, peer: Str) -> List<Text> {
-  (@heard.get(peer) else []).filter_map(entry => {
-    (at, rest) = entry.cut(' ')
-    line = try rest
-    is_notice = line.starts_with("LIVE ") or line.starts_with("RELIEVED ")
-    if is_notice or (try at.to_int()) <= 100 { none } else { Text(line) }
-  })
-}
-
-// Returns what the encoder was sent. Each line has to arrive just as it starts.
-fn aired_cues() -> List<Text> {
-  for line in Encoder.all() { expect line.at == line.start }
-  Encoder.all().map(line => "CUE {line.start} {line.end} {line.text}")
-}
-
-fn oks(count: Int) -> List<Text> { List.filled(count, "OK") }
 
 test "words that are sent one by one air as full lines" {
   run = in_studio(word_by_word("Good evening, and welcome to the news at ten.", gap_ms: 300))
   expect run.replies("ann") == oks(9)
-  expect aired_cues()
+  expect run.aired_cues()
     == ["CUE 2800 4720 Good evening, and welcome to the", "CUE 4400 5400 news at ten."]
 }
 
 test "a slow writer's line is closed by her first word after three seconds" {
   run = in_studio(word_by_word("It is a very slow day", gap_ms: 800))
   expect run.replies("ann") == oks(6)
-  expect aired_cues() == ["CUE 4200 5200 It is a very", "CUE 6000 7000 slow day"]
+  expect run.aired_cues() == ["CUE 4200 5200 It is a very", "CUE 6000 7000 slow day"]
 }
 
 test "a writer at 180 words a minute doesn't fall behind" {
   text = "and the river has burst its banks in three towns ".repeat(54).trim()
-  _ = in_studio(word_by_word(text, gap_ms: 333))
-  expect aired_text().join(" ") == text
-  expect Encoder.all().last()?.start == 1000 + 539 * 333 + 1000
+  run = in_studio(word_by_word(text, gap_ms: 333))
+  expect run.aired_text().join(" ") == text
+  expect run.aired.last()?.start == 1000 + 539 * 333 + 1000
 }
 
 test "an open line counts in the backlog, and a refused command leaves it open" {
@@ -794,19 +786,19 @@ test "an open line counts in the backlog, and a refused command leaves it open" 
       "STATUS clock=1400 live=ann turn=ann pending=128 encoders=1",
     ]
   expect run.replies("bob") == oks(1)
-  expect aired_text() == List.filled(127, Text("x")) + ["one five"]
-  expect aired_cues().last() == "CUE 83001 84001 one five"
+  expect run.aired_text() == List.filled(127, Text("x")) + ["one five"]
+  expect run.aired_cues().last() == "CUE 83001 84001 one five"
 }
 
 test "her own takeover and refused commands neither close her line nor restart its wait" {
-  _ = in_studio([
+  run = in_studio([
     says("ann", 1000, "WORDS 0 Hello"),
     says("ann", 1500, each("TAKEOVER", "WORDS 31501 a", "CUE 31501 a", "WORDS 0", "CUE soon a")),
     says("bob", 1600, each("WORDS 0 a", "CUE 0 a", "UNDO", "BREAK")),
     Client { name: "bob", steps: [Step { after_ms: 1700, action: :close }] },
   ])
 
-  expect aired_cues() == ["CUE 2000 3000 Hello"]
+  expect run.aired_cues() == ["CUE 2000 3000 Hello"]
 }
 
 test "a word that's taken back never airs, and its time goes with it" {
@@ -820,7 +812,7 @@ test "a word that's taken back never airs, and its time goes with it" {
   ])
 
   expect run.replies("ann") == oks(5) + ["ERROR too_late"]
-  expect aired_cues() == ["CUE 3500 4500 The catalog"]
+  expect run.aired_cues() == ["CUE 3500 4500 The catalog"]
 }
 
 test "a new speaker or a cue closes the line, and UNDO can't reach back into it" {
@@ -835,7 +827,7 @@ test "a new speaker or a cue closes the line, and UNDO can't reach back into it"
   ])
 
   expect run.replies("ann") == oks(3) + ["ERROR too_late"] + oks(3)
-  expect aired_cues()
+  expect run.aired_cues()
     == ["CUE 1000 2000 Over to you.", "CUE 1500 2500 Hello", "CUE 2000 3000 [applause]"]
 }
 
@@ -854,7 +846,7 @@ test "a handoff or a disconnection closes the line, and then nobody can take its
   expect run.replies("ann")
     == oks(2) + ["ERROR not_your_turn", "STATUS clock=1400 live=ann turn=bob pending=2 encoders=1"]
   expect run.replies("bob") == ["OK", "ERROR too_late", "OK"]
-  expect aired_cues() == ["CUE 4000 5000 and the winner", "CUE 4001 5001 is Wales."]
+  expect run.aired_cues() == ["CUE 4000 5000 and the winner", "CUE 4001 5001 is Wales."]
 }
 
 test "no part of a word that's longer than a line can be taken back" {
@@ -866,7 +858,7 @@ test "no part of a word that's longer than a line can be taken back" {
   ])
 
   expect run.replies("ann") == ["OK", "ERROR too_late", "OK", "OK"]
-  expect aired_cues() == [
+  expect run.aired_cues() == [
     "CUE 1000 2000 See",
     "CUE 1001 2921 " + "x".repeat(32),
     "CUE 2000 3000 " + "x".repeat(8),
@@ -875,7 +867,7 @@ test "no part of a word that's longer than a line can be taken back" {
 }
 
 test "BREAK airs a line at once, and corrections can't hold one open for over four seconds" {
-  _ = in_studio([
+  run = in_studio([
     says("ann", 1000, "WORDS 0 Now\nBREAK\nWORDS 0 a b c d e"),
     says("ann", 1900, "UNDO"),
     says("ann", 2800, "UNDO"),
@@ -883,31 +875,31 @@ test "BREAK airs a line at once, and corrections can't hold one open for over fo
     says("ann", 4600, "UNDO"),
   ])
 
-  expect aired_cues() == ["CUE 1000 2000 Now", "CUE 5000 6000 a"]
+  expect run.aired_cues() == ["CUE 1000 2000 Now", "CUE 5000 6000 a"]
 }
 
 test "the example in README.md airs as it says" {
-  _ = in_studio([
+  run = in_studio([
     says("ann", 1000, "WORDS 0 The cat"),
     says("ann", 1200, "UNDO"),
     says("ann", 1400, "WORDS 0 catalog"),
     says("ann", 1700, "WORDS 0 >> Thanks"),
   ])
 
-  expect aired_cues() == ["CUE 1700 2700 The catalog", "CUE 2700 3700 >> Thanks"]
+  expect run.aired_cues() == ["CUE 1700 2700 The catalog", "CUE 2700 3700 >> Thanks"]
 }
 
 test "marks that are sent one by one join the words before them" {
   run = in_studio(word_by_word("Good evening , and welcome to the news at ten .", gap_ms: 300))
   expect run.replies("ann") == oks(11)
-  expect aired_cues()
+  expect run.aired_cues()
     == ["CUE 3100 5020 Good evening, and welcome to the", "CUE 5000 6000 news at ten."]
 }
 
 test "marks in a row all join, and the spaces that are left out don't keep the line up" {
   run = in_studio([says("ann", 1000, "WORDS 0 Well ... yes ; no : why ? !")])
   expect run.replies("ann") == oks(1)
-  expect aired_cues() == ["CUE 2000 3320 Well... yes; no: why?!"]
+  expect run.aired_cues() == ["CUE 2000 3320 Well... yes; no: why?!"]
 }
 
 test "UNDO takes back one mark at a time, and a mark restarts the one-second wait" {
@@ -922,7 +914,7 @@ test "UNDO takes back one mark at a time, and a mark restarts the one-second wai
   ])
 
   expect run.replies("ann") == oks(7)
-  expect aired_cues() == ["CUE 3800 4800 Thank goodness."]
+  expect run.aired_cues() == ["CUE 3800 4800 Thank goodness."]
 }
 
 test "a mark's time counts toward its line's, unless it's taken back" {
@@ -934,7 +926,7 @@ test "a mark's time counts toward its line's, unless it's taken back" {
   ])
 
   expect run.replies("ann") == oks(4)
-  expect aired_cues() == ["CUE 5000 6000 Wait!"]
+  expect run.aired_cues() == ["CUE 5000 6000 Wait!"]
 }
 
 test "after a handoff, a mark opens a line and doesn't join the outgoing writer's" {
@@ -948,7 +940,7 @@ test "after a handoff, a mark opens a line and doesn't join the outgoing writer'
 
   expect run.replies("ann") == ["OK", "ERROR not_your_turn"]
   expect run.replies("bob") == oks(3)
-  expect aired_cues() == ["CUE 1200 2200 Back to you", "CUE 1500 2500 ... and now"]
+  expect run.aired_cues() == ["CUE 1200 2200 Back to you", "CUE 1500 2500 ... and now"]
 }
 
 test "other punctuation keeps its space, and so does any in a cue" {
@@ -958,7 +950,7 @@ test "other punctuation keeps its space, and so does any in a cue" {
   ])
 
   expect run.replies("ann") == oks(2)
-  expect aired_cues() == ["CUE 1200 2200 Up .5 - or 2 %.", "CUE 1201 2201 Oui ? Non !"]
+  expect run.aired_cues() == ["CUE 1200 2200 Up .5 - or 2 %.", "CUE 1201 2201 Oui ? Non !"]
 }
 
 test "a mark at the end of a full line airs with its word, and UNDO takes back just the mark" {
@@ -970,7 +962,7 @@ test "a mark at the end of a full line airs with its word, and UNDO takes back j
   ])
 
   expect run.replies("ann") == oks(4)
-  expect aired_cues() == ["CUE 1200 2940 And what else can you tell us", "CUE 2600 3600 of?"]
+  expect run.aired_cues() == ["CUE 1200 2940 And what else can you tell us", "CUE 2600 3600 of?"]
 }
 
 test "in a full backlog, a mark that fits is accepted, and one that needs a line changes nothing" {
@@ -984,13 +976,13 @@ test "in a full backlog, a mark that fits is accepted, and one that needs a line
   )
 
   expect run.replies("ann") == oks(128) + ["ERROR backlog_full", "OK", "ERROR backlog_full"]
-  expect aired_text() == List.filled(127, Text("x")) + ["And what else can you tell them?"]
+  expect run.aired_text() == List.filled(127, Text("x")) + ["And what else can you tell them?"]
 }
 
 test "a full stop that comes just after a line's three seconds still joins its word" {
   run = in_studio(word_by_word("It is a very slow day . Then more", gap_ms: 550))
   expect run.replies("ann") == oks(9)
-  expect aired_cues() == ["CUE 4850 6170 It is a very slow day.", "CUE 6400 7400 Then more"]
+  expect run.aired_cues() == ["CUE 4850 6170 It is a very slow day.", "CUE 6400 7400 Then more"]
 }
 
 test "marks and UNDO reach a line until just before it has been open for four seconds" {
@@ -1004,7 +996,7 @@ test "marks and UNDO reach a line until just before it has been open for four se
   )
 
   expect run.replies("ann") == oks(8) + ["ERROR too_late"]
-  expect aired_cues() == ["CUE 5000 6000 It is a slow?!"]
+  expect run.aired_cues() == ["CUE 5000 6000 It is a slow?!"]
 }
 
 type Pace = Int where 1 <= it <= 999
@@ -1014,8 +1006,9 @@ test "at any pace without a pause, no line begins with the mark that follows a w
   gap_ms: Pace,
   clauses: Clauses,
 ) {
-  _ = in_studio(word_by_word(clauses.map(words => "so ".repeat(words) + ",").join(" "), gap_ms))
-  expect aired_text().join(" ") == clauses.map(words => "so ".repeat(words).trim() + ",").join(" ")
+  run = in_studio(word_by_word(clauses.map(words => "so ".repeat(words) + ",").join(" "), gap_ms))
+  expect run.aired_text().join(" ")
+    == clauses.map(words => "so ".repeat(words).trim() + ",").join(" ")
 }
 
 test "a cut keeps a letter with its accents, in a cue and in words" {
@@ -1025,7 +1018,7 @@ test "a cut keeps a letter with its accents, in a cue and in words" {
   ])
 
   expect run.replies("ann") == oks(2)
-  expect aired_cues() == [
+  expect run.aired_cues() == [
     "CUE 1000 2860 " + "a".repeat(31),
     "CUE 1001 2860 e\u{301}x",
     "CUE 5000 6860 สวัสดีครับท่านผู้ชมวันนี้มีข่าว",
@@ -1036,7 +1029,7 @@ test "a cut keeps a letter with its accents, in a cue and in words" {
 test "a letter with more accents than a line can hold is cut at 32 characters" {
   run = in_studio([says("ann", 1000, "CUE 0 e" + "\u{301}".repeat(40))])
   expect run.replies("ann") == oks(1)
-  expect aired_cues()
+  expect run.aired_cues()
     == ["CUE 1000 2920 e" + "\u{301}".repeat(31), "CUE 1001 2920 " + "\u{301}".repeat(9)]
 }
 
@@ -1050,7 +1043,7 @@ test "a word of blanks counts as a space, and isn't text by itself" {
   ])
 
   expect run.replies("ann") == ["ERROR bad_text", "ERROR bad_text"] + oks(3)
-  expect aired_cues() == ["CUE 1400 2400 10\u{a0}km"]
+  expect run.aired_cues() == ["CUE 1400 2400 10\u{a0}km"]
 }
 
 test "a command that follows a carriage return doesn't air as text" {
@@ -1062,13 +1055,13 @@ test "a command that follows a carriage return doesn't air as text" {
   ])
 
   expect run.replies("ann") == ["OK", "ERROR bad_text", "ERROR bad_text", "OK"]
-  expect aired_cues() == ["CUE 2300 3300 The cat ran away"]
+  expect run.aired_cues() == ["CUE 2300 3300 The cat ran away"]
 }
 
 test "a new speaker doesn't start a line in a cue" {
   run = in_studio([says("ann", 1000, "CUE 0 Over to you. >> Thanks")])
   expect run.replies("ann") == oks(1)
-  expect aired_cues() == ["CUE 1000 2320 Over to you. >> Thanks"]
+  expect run.aired_cues() == ["CUE 1000 2320 Over to you. >> Thanks"]
 }
 
 test "a word that replaces another after three seconds opens the next line" {
@@ -1078,7 +1071,7 @@ test "a word that replaces another after three seconds opens the next line" {
   )
 
   expect run.replies("ann") == oks(7)
-  expect aired_cues() == ["CUE 4500 5500 It is a slow", "CUE 5500 6500 day"]
+  expect run.aired_cues() == ["CUE 4500 5500 It is a slow", "CUE 5500 6500 day"]
 }
 
 test "a word that goes down with its mark after three seconds is on a line that takes words" {
@@ -1092,7 +1085,8 @@ test "a word that goes down with its mark after three seconds is on a line that 
   ])
 
   expect run.replies("ann") == oks(6)
-  expect aired_cues() == ["CUE 4300 6040 And what else can you tell us", "CUE 6200 7200 of? Well"]
+  expect run.aired_cues()
+    == ["CUE 4300 6040 And what else can you tell us", "CUE 6200 7200 of? Well"]
 }
 
 test "a mark joins its word across a word of blanks, and isn't a mark if it has a blank" {
@@ -1102,7 +1096,7 @@ test "a mark joins its word across a word of blanks, and isn't a mark if it has 
   ])
 
   expect run.replies("ann") == ["OK", "ERROR bad_text"]
-  expect aired_cues() == ["CUE 2000 3000 Yes. No .\u{200b}"]
+  expect run.aired_cues() == ["CUE 2000 3000 Yes. No .\u{200b}"]
 }
 
 test "only ASCII white space is a space around a command's name and time" {
@@ -1115,7 +1109,7 @@ test "only ASCII white space is a space around a command's name and time" {
   ])
 
   expect run.replies("ann") == List.filled(3, Text("ERROR bad_command")) + ["ERROR bad_time"]
-  expect aired_cues().is_empty()
+  expect run.aired_cues().is_empty()
 }
 
 test "a command's spelling is checked first, then who sent it, and then how far ahead it is" {
@@ -1126,22 +1120,19 @@ test "a command's spelling is checked first, then who sent it, and then how far 
 
   expect run.replies("bob") == ["ERROR not_your_turn", "ERROR bad_time"]
   expect run.replies("op") == ["ERROR bad_text", "ERROR not_a_writer"]
-  expect aired_cues().is_empty()
+  expect run.aired_cues().is_empty()
 }
 
 test "a line that airs while no encoder is connected isn't replayed, and still takes up room" {
   run = in_studio([
-    Client { name: "screen", steps: [Step { after_ms: 500, action: :close }] },
+    Client { name: "encoder", steps: [Step { after_ms: 500, action: :close }] },
     says("ann", 1000, "CUE 0 one"),
-    Client {
-      name: "spare",
-      steps: [Step { after_ms: 1200, action: :dial(relay_port) }, send(0, "ENCODER\n")],
-    },
+    Client { name: "spare", steps: [dial(1200), send(0, "ENCODER\n")] },
     says("ann", 1300, "CUE 0 two"),
     says("ann", 1400, "CUE 0 three"),
   ])
 
   expect run.replies("ann") == oks(3)
-  expect run.heard.get("spare")
+  expect run.timed_lines("spare")
     == ["1200 WELCOME 1200", "1300 CUE 1300 2300 two", "2000 CUE 2000 3000 three"]
 }
