@@ -256,49 +256,6 @@ test "when two relief writers race for a handoff, each accepted cue airs once, s
   expect run.aired_text() == shifts[0] + shifts[1] + shifts[2]
 }
 
-type WriterNumber = Int where 0 <= it <= 2
-type Pause = Int where 0 <= it <= 1500
-type Offset = Int where -3000 <= it <= 3000
-type WordCount = Int where 1 <= it <= 9
-type Act = take_over | cue(offset: Offset, words: WordCount) | reconnect
-data Move { pause: Pause, writer: WriterNumber, act: Act }
-type Moves = List<Move> where it.size <= 25
-
-test "whatever the writers do, the words that air are those sent in turn, and none is early" (
-  moves: Moves,
-) {
-  var clients = List.filled_by(3, n => writer("w{n}", []))
-  clients.push(Client { name: "w0", steps: [send(50, "TAKEOVER\n")] })
-  var now = 100, turn: Int? = 0, wanted = List<(Text, Int)>()
-  for index, move in moves {
-    now += move.pause + 20
-    name = "w{move.writer}"
-    steps: List<Step> = match move.act {
-      :take_over => {
-        turn = move.writer
-        [send(now, "TAKEOVER\n")]
-      }
-      :cue(offset, count) => {
-        time = max(now + offset, 0)
-        words = List.filled_by(count, n => "cue{index}word{n}")
-        if turn == move.writer { wanted.append(words.map(word => (word, max(time, now)))) }
-        [send(now, "CUE {time} {words.join(" ")}\n")]
-      }
-      :reconnect => {
-        if turn == move.writer { turn = none }
-        [dial(now), send(0, "WRITER {name}\n")]
-      }
-    }
-
-    clients.push(Client { name, steps })
-  }
-
-  run = broadcast(5m, clients)
-  aired = run.aired.flat_map(line => line.text.words().map(word => (Text(word), line.start)))
-  expect aired.map(word => word.0) == wanted.map(word => word.0)
-  for index, (_, start) in aired { expect start >= wanted[index].1 }
-}
-
 // Unicode says which characters are spaces, and these three of them forbid a line break.
 fn spaces_between_words() -> List<Char> {
   chars = List.filled_by(0x10000, point => Char.of(u32(point))).filter_map(c => c)
@@ -336,6 +293,9 @@ table Seat     | greeting: Str {
   operator     | "OPERATOR"
 }
 
+type Pause = Int where 0 <= it <= 1500
+type Offset = Int where -3000 <= it <= 3000
+type WordCount = Int where 1 <= it <= 9
 type Exit = hang_up | stop_sending | reset
 type Lead = near(Offset) | longest | too_long
 
@@ -379,13 +339,21 @@ type Deed =
 
 type Deeds = List<(Pause, Deed)> where it.size <= 40
 
+data SentCue { peer: Text, at: Int, time: Int, words: List<Text> }
+
 // The clients' scripts for a program, and the model's account of it.
 type Rehearsal {
   model: Model = Model(),
   scripts: List<Client> = [],
   seated: Map<Seat, Text> = Map(),
   last_writer: Seat = :ann,
+
+  // These are kept without the model's help, for a test that doesn't rely on it.
+  last_to_take_over: Text = "",
+  cues_sent_in_turn: List<SentCue> = [],
 }
+
+fn Rehearsal.wait(edit self, ms: Int) { @model.wait(ms) }
 
 fn Rehearsal.act(edit self, peer: Str, take action: test_peers.Action) {
   @scripts.push(Client { name: peer, steps: [Step { after_ms: @model.now, action }] })
@@ -431,23 +399,33 @@ fn Rehearsal.time_for(self, lead: Lead) -> Int {
   max(@model.now + offset, 0)
 }
 
-fn Rehearsal.cue(edit self, seat: Seat, lead: Lead, length: Length) {
-  peer = @peer_at(seat)
-  time = @time_for(lead)
+fn Rehearsal.cue(edit self, peer: Str, time: Int, words: [Text]) {
+  @say(peer, "CUE {time} {words.join(" ")}")
+  @model.cue(peer, time, words)
+  if peer == @last_to_take_over {
+    @cues_sent_in_turn.push(SentCue { peer, at: @model.now, time, words })
+  }
+}
+
+fn Rehearsal.words(edit self, peer: Str, time: Int, words: [Text]) {
+  @say(peer, "WORDS {time} {words.join(" ")}")
+  @model.words(peer, time, words)
+}
+
+// No other word in the program is the same as one of these, and only a cue's words begin with
+// `cué`.
+fn Rehearsal.phrase(self, length: Length) -> List<Text> {
   count = match length {
     :phrase(words) => words
     :flood => 75
   }
 
-  words = List.filled_by(count, n => "cué{@scripts.size}word{n}")
-  @say(peer, "CUE {time} {words.join(" ")}")
-  @model.cue(peer, time, words)
+  List.filled_by(count, n => "cué{@scripts.size}word{n}")
 }
 
-fn Rehearsal.words(edit self, peer: Str, lead: Lead, tokens: [Token]) {
-  time = @time_for(lead)
+fn Rehearsal.spell(self, tokens: [Token]) -> List<Text> {
   marks = ".,?!:;".repeat(6)
-  words = List.filled_by(tokens.size, n => {
+  List.filled_by(tokens.size, n => {
     stem = "{@scripts.size}{n}"
     match tokens[n] {
       :short => stem
@@ -459,17 +437,14 @@ fn Rehearsal.words(edit self, peer: Str, lead: Lead, tokens: [Token]) {
       :almost_mark => ".{stem}?"
     }
   })
-
-  @say(peer, "WORDS {time} {words.join(" ")}")
-  @model.words(peer, time, words)
 }
 
 fn Rehearsal.stroke(edit self, seat: Seat, stroke: Stroke) {
   peer = @peer_at(seat)
   match stroke {
-    :short_word(lead) => @words(peer, lead, [:short])
-    :word(lead, token) => @words(peer, lead, [token])
-    :words(lead, first, second) => @words(peer, lead, [first, second])
+    :short_word(lead) => @words(peer, @time_for(lead), @spell([:short]))
+    :word(lead, token) => @words(peer, @time_for(lead), @spell([token]))
+    :words(lead, first, second) => @words(peer, @time_for(lead), @spell([first, second]))
     :undo => {
       @say(peer, "UNDO")
       @model.undo(peer)
@@ -485,12 +460,19 @@ fn Rehearsal.perform(edit self, deed: Deed) {
   match deed {
     :take_over(seat) => {
       peer = @peer_at(seat)
-      if seat.greeting.starts_with("WRITER") { @last_writer = seat }
+      if seat.greeting.starts_with("WRITER") {
+        @last_writer = seat
+        @last_to_take_over = peer
+      }
+
       @say(peer, "TAKEOVER")
       @model.take_over(peer)
     }
-    :cue(seat, lead, length) => @cue(seat, lead, length)
-    :cue_in_turn(lead, length) => @cue(@last_writer, lead, length)
+    :cue(seat, lead, length) => {
+      peer = @peer_at(seat)
+      @cue(peer, @time_for(lead), @phrase(length))
+    }
+    :cue_in_turn(lead, length) => @perform(:cue(@last_writer, lead, length))
     :stroke(seat, stroke) => @stroke(seat, stroke)
     :strokes_in_turn(strokes) => {
       for (gap, stroke) in strokes {
@@ -527,14 +509,44 @@ fn Rehearsal.check(edit self) -> Transcripts {
   run
 }
 
-fn check_against_model(deeds: [(Pause, Deed)]) -> Transcripts {
+fn rehearse(deeds: [(Pause, Deed)]) -> Rehearsal {
   var rehearsal = Rehearsal()
   for (pause, deed) in deeds {
-    rehearsal.model.wait(pause + 1)
+    rehearsal.wait(pause + 1)
     rehearsal.perform(deed)
   }
 
+  rehearsal
+}
+
+fn check_against_model(deeds: [(Pause, Deed)]) -> Transcripts {
+  var rehearsal = rehearse(deeds)
   rehearsal.check()
+}
+
+// Each shift begins with a takeover.
+type WriterSeat = Seat where it is :ann | :other_ann | :bob
+type FewDeeds = List<(Pause, Deed)> where it.size <= 5
+type Shifts = List<(Pause, WriterSeat, FewDeeds)> where it.size <= 10
+
+test "whatever the writers do, the cues that air are those sent in turn, and none is early" (
+  shifts: Shifts,
+) {
+  var rehearsal =
+    rehearse(shifts.flat_map(((pause, seat, deeds)) => [(pause, Deed.take_over(seat))] + deeds))
+  run = rehearsal.check()
+
+  // Only whether the backlog was rightly called full is left to the model.
+  accepted = rehearsal.cues_sent_in_turn.filter(cue => {
+    cue.time <= cue.at + 30_000 and not run.timed_lines(cue.peer).has("{cue.at} ERROR backlog_full")
+  })
+
+  wanted = accepted.flat_map(cue => cue.words.map(word => (word, max(cue.time, cue.at))))
+  aired = run.aired
+    .flat_map(line => line.text.words().map(word => (Text(word), line.start)))
+    .filter(((word, _)) => word.starts_with("cué"))
+  expect aired.map(word => word.0) == wanted.map(word => word.0)
+  for index, (_, start) in aired { expect start >= wanted[index].1 }
 }
 
 test "every client hears just what the model says, at the same millisecond" (deeds: Deeds) {
@@ -614,12 +626,10 @@ test "a word of letters and accents is cut as the model says, between two other 
   words: List<Text> = ["a", accented_word(runs), "b"]
   var rehearsal = Rehearsal()
   peer = rehearsal.peer_at(:ann)
-  rehearsal.model.wait(1)
-  rehearsal.say(peer, "CUE 0 {words.join(" ")}")
-  rehearsal.model.cue(peer, 0, words)
-  rehearsal.model.wait(1)
-  rehearsal.say(peer, "WORDS 0 {words.join(" ")}")
-  rehearsal.model.words(peer, 0, words)
+  rehearsal.wait(1)
+  rehearsal.cue(peer, 0, words)
+  rehearsal.wait(1)
+  rehearsal.words(peer, 0, words)
   _ = rehearsal.check()
 }
 
