@@ -1,173 +1,16 @@
 // Scripted stenographers hand over mid-program on a simulated network, while an encoder watches.
 import fake_net
 import sim
-import test_peers { Client, Step, send, with_peers }
-import ./model { Model }
-
-const relay_port = 7000
+import test_peers { Client, Step, send }
+import ./simulated/rehearsal {
+  Deed, Deeds, Exit, Gap, LongSize, MarkSize, Offset, Pause, Rehearsal, Seat, Stroke, Strokes,
+  WordCount, check_against_model, rehearse,
+}
+import ./simulated/studio {
+  Transcripts, broadcast, client, dial, in_studio, oks, says, word_by_word, writer,
+}
 
 with fake_net
-
-fn dial(after_ms: Int) -> Step { Step { after_ms, action: :dial(relay_port) } }
-
-fn client(name: Str, greeting: Str, steps: [Step]) -> Client {
-  opening: List<Step> = [dial(0), send(0, "{greeting}\n")]
-  Client { name, steps: opening + steps }
-}
-
-fn writer(name: Str, steps: [Step]) -> Client { client(name, "WRITER {name}", steps) }
-
-// Sends a line when the relay's clock reads `at`.
-fn says(peer: Str, at: Int, line: Str) -> Client {
-  Client { name: peer, steps: [send(at, "{line}\n")] }
-}
-
-// Returns ann's script for sending each word by itself, from 1000 on.
-fn word_by_word(text: Str, gap_ms: Int) -> List<Client> {
-  words = text.words().list()
-  List.filled_by(words.size, n => says("ann", 1000 + n * gap_ms, "WORDS 0 {words[n]}"))
-}
-
-// A line as the encoder received it, at the time `at`.
-data Seen { at: Int, start: Int, end: Int, text: Text }
-
-fn parse_seen(at: Int, line: Str) -> Seen? {
-  words = line.words().list()
-  ["CUE", start, end, _, ..] = words else return none
-  Seen { at, start: try start.to_int(), end: try end.to_int(), text: words[3..].join(" ") }
-}
-
-type Recording { lines: List<Seen> = [] }
-
-fn Recording.add(edit self, take line: Seen) { @lines.push(line) }
-
-fn Recording.all(self) -> List<Seen> { @lines }
-
-shared port Encoder = Recording { add, all }
-
-// This uses only what came over the wire, and none of the relay's own code.
-fn is_screen_valid() -> Bool {
-  lines = Encoder.all()
-  for index, line in lines {
-    if index > 0 and line.start <= lines[index - 1].start { return false }
-    if lines.count(other => other.start <= line.start < other.end) > 2 { return false }
-    if line.at < line.start or line.text.char_count() > 32 { return false }
-  }
-
-  true
-}
-
-// Work takes no time in a simulation, so this makes each look at the clock take some.
-type BusyClock { work_time: Duration }
-
-BusyClock is Clock {
-  forward now, monotonic_micros
-
-  fn monotonic(self) -> MonotonicTime {
-    if @work_time > 0s { sim.block_core(@work_time) }
-    Clock.monotonic()
-  }
-}
-
-data Heard { at: Int, peer: Text, line: Text }
-
-// `aired` is what the encoder showed, and `heard` is every line that any client received.
-data Transcripts { aired: List<Seen>, heard: List<Heard>, traffic: List<fake_net.Traffic> }
-
-// Runs a program with these clients and a peer named "encoder", whose screen is checked at every
-// step.
-//
-// An encoder misses what airs before its greeting has arrived, so the other clients start when it
-// has been welcomed, which is at 0 unless something is slow. A timer that's named after each
-// script's index does that.
-fn broadcast(
-  length: Duration,
-  clients: [Client],
-  faults: fake_net.Faults = fake_net.no_faults,
-  work_time: Duration = 0s,
-) -> Transcripts {
-  Network.set_faults(faults)
-  var heard = List<Heard>()
-
-  // A simulation may start the relay's task late, so the port is opened before anyone dials.
-  listener = net.listen("127.0.0.1", relay_port)
-  with Encoder = Recording {} {
-    outcome = always(is_screen_valid, () => {
-      with_peers(
-        length,
-        [],
-        [client("encoder", "ENCODER", [])],
-        (event, received) => {
-          if event.kind is :timer {
-            script = clients[event.peer.to_int() else panic("a timer is named by an index")]
-            return script.steps.map(step => Step { ..step, peer: script.name })
-          }
-
-          var timers = List<Step>()
-          while test_peers.read_line(edit received) is some(bytes) {
-            line = bytes.utf8_lossy()
-            heard.push(Heard { at: event.at_ms, peer: event.peer, line })
-            if event.peer != "encoder" { continue }
-            if line.starts_with("WELCOME ") {
-              timers =
-                List.filled_by(clients.size, index => Step { action: :wake, peer: "{index}" })
-            } else {
-              Encoder.add(parse_seen(event.at_ms, line) else panic("the encoder got {line}"))
-            }
-          }
-
-          timers
-        },
-        () => with Clock = BusyClock { work_time } { serve(listener) },
-      )
-    })
-
-    expect outcome.unfinished_steps.is_empty()
-    Transcripts { aired: Encoder.all(), heard, traffic: outcome.traffic }
-  }
-}
-
-// Runs a script after the encoder, an operator, ann and bob have connected, and ann has taken over.
-// What they hear in that opening is the same for every script, so it's left out.
-fn in_studio(script: [Client]) -> Transcripts {
-  opening_ends_at = 100
-  cast: List<Client> = [
-    writer("ann", [send(opening_ends_at, "TAKEOVER\n")]),
-    writer("bob", []),
-    client("op", "OPERATOR", []),
-  ]
-
-  var run = broadcast(5m, cast + script)
-  run.heard.retain(heard => heard.at > opening_ends_at)
-  run
-}
-
-// Returns the lines that a peer received, each after the time at which it came.
-fn Transcripts.timed_lines(self, peer: Str) -> List<Text> {
-  @heard.filter(heard => heard.peer == peer).map(heard => "{heard.at} {heard.line}")
-}
-
-// Returns the lines that a peer received, apart from its welcome.
-fn Transcripts.lines(self, peer: Str) -> List<Text> {
-  @heard
-    .filter(heard => heard.peer == peer and not heard.line.starts_with("WELCOME "))
-    .map(heard => heard.line)
-}
-
-// Returns the replies to a writer's or an operator's commands.
-fn Transcripts.replies(self, peer: Str) -> List<Text> {
-  @lines(peer).filter(line => not line.starts_with("LIVE ") and not line.starts_with("RELIEVED "))
-}
-
-fn oks(count: Int) -> List<Text> { List.filled(count, "OK") }
-
-fn Transcripts.aired_text(self) -> List<Text> { @aired.map(line => line.text) }
-
-// Returns what the encoder was sent. Each line has to arrive just as it starts.
-fn Transcripts.aired_cues(self) -> List<Text> {
-  for line in @aired { expect line.at == line.start }
-  @aired.map(line => "CUE {line.start} {line.end} {line.text}")
-}
 
 test "a shift changes in mid-sentence, with late and out-of-order cues" {
   run = broadcast(20s, [
@@ -281,247 +124,6 @@ test "whichever spaces come between words that fit on a line, each airs whole" (
 
   run = broadcast(20s, [writer("ann", [send(100, "TAKEOVER\nCUE 0 {text}\n")])])
   expect run.aired_text().join(" ") == words.join(" ")
-}
-
-// A seat is taken by one connection after another. Two of the writers have the same name.
-table Seat     | greeting: Str {
-  ann          | "WRITER ann"
-  other_ann    | "WRITER ann"
-  bob          | "WRITER bob"
-  main_encoder | "ENCODER"
-  backup       | "ENCODER"
-  operator     | "OPERATOR"
-}
-
-type Pause = Int where 0 <= it <= 1500
-type Offset = Int where -3000 <= it <= 3000
-type WordCount = Int where 1 <= it <= 9
-type Exit = hang_up | stop_sending | reset
-type Lead = near(Offset) | longest | too_long
-
-// Four or five floods fill the backlog.
-type Length = phrase(WordCount) | flood
-
-// With a few short words, a long one makes a line of about 32 characters. Some don't fit on one.
-type LongSize = Int where 24 <= it <= 34
-type MarkSize = Int where 1 <= it <= 3
-
-type Token =
-  | short
-  | long(LongSize)
-  | new_speaker
-  | two_lines_long
-  | mark(MarkSize)
-  | long_mark(LongSize)
-  | almost_mark
-
-type Stroke = short_word(Lead) | word(Lead, Token) | words(Lead, Token, Token) | undo | break_line
-
-// These keep a line open, or land on either side of the end of a wait.
-table Gap     | ms: Int {
-  tiny        | 1
-  brisk       | 250
-  slow        | 750
-  last_moment | 999
-  full_pause  | 1000
-}
-
-type Strokes = List<(Gap, Stroke)> where it.size <= 10
-
-type Deed =
-  | take_over(Seat)
-  | cue(Seat, Lead, Length)
-  | cue_in_turn(Lead, Length)
-  | stroke(Seat, Stroke)
-  | strokes_in_turn(Strokes)
-  | status(Seat)
-  | come_or_go(Seat, Exit)
-
-type Deeds = List<(Pause, Deed)> where it.size <= 40
-
-data SentCue { peer: Text, at: Int, time: Int, words: List<Text> }
-
-// The clients' scripts for a program, and the model's account of it.
-type Rehearsal {
-  model: Model = Model(),
-  scripts: List<Client> = [],
-  seated: Map<Seat, Text> = Map(),
-  last_writer: Seat = :ann,
-
-  // These are kept without the model's help, for a test that doesn't rely on it.
-  last_to_take_over: Text = "",
-  cues_sent_in_turn: List<SentCue> = [],
-}
-
-fn Rehearsal.wait(edit self, ms: Int) { @model.wait(ms) }
-
-fn Rehearsal.act(edit self, peer: Str, take action: test_peers.Action) {
-  @scripts.push(Client { name: peer, steps: [Step { after_ms: @model.now, action }] })
-}
-
-fn Rehearsal.say(edit self, peer: Str, line: Str) { @act(peer, :send(concat([line, "\n"]))) }
-
-fn Rehearsal.join(edit self, peer: Str, greeting: Str) {
-  opening: List<Step> = [dial(@model.now)]
-  @scripts.push(Client { name: peer, steps: opening + [send(0, "{greeting}\n")] })
-  @model.join(peer, greeting)
-  @model.wait(1)
-}
-
-// Returns the seat's peer, which first connects if the seat is empty.
-fn Rehearsal.peer_at(edit self, seat: Seat) -> Text {
-  if @seated.get(seat) is some(peer) { return peer }
-  peer = "{seat.name}{@scripts.size}"
-  @seated[seat] = peer
-  @join(peer, seat.greeting)
-  peer
-}
-
-fn Rehearsal.leave(edit self, peer: Str, exit: Exit) {
-  // If a line aired just as a client left, it would be right for the client to hear of it or not.
-  while @model.has_just_aired() { @model.wait(1) }
-  @act(peer, match exit {
-    :hang_up => :close
-    :stop_sending => :shutdown
-    :reset => :reset
-  })
-
-  @model.leave(peer)
-}
-
-fn Rehearsal.time_for(self, lead: Lead) -> Int {
-  offset = match lead {
-    :near(ms) => ms
-    :longest => 30_000
-    :too_long => 30_001
-  }
-
-  max(@model.now + offset, 0)
-}
-
-fn Rehearsal.cue(edit self, peer: Str, time: Int, words: [Text]) {
-  @say(peer, "CUE {time} {words.join(" ")}")
-  @model.cue(peer, time, words)
-  if peer == @last_to_take_over {
-    @cues_sent_in_turn.push(SentCue { peer, at: @model.now, time, words })
-  }
-}
-
-fn Rehearsal.words(edit self, peer: Str, time: Int, words: [Text]) {
-  @say(peer, "WORDS {time} {words.join(" ")}")
-  @model.words(peer, time, words)
-}
-
-// No other word in the program is the same as one of these, and only a cue's words begin with
-// `cué`.
-fn Rehearsal.phrase(self, length: Length) -> List<Text> {
-  count = match length {
-    :phrase(words) => words
-    :flood => 75
-  }
-
-  List.filled_by(count, n => "cué{@scripts.size}word{n}")
-}
-
-fn Rehearsal.spell(self, tokens: [Token]) -> List<Text> {
-  marks = ".,?!:;".repeat(6)
-  List.filled_by(tokens.size, n => {
-    stem = "{@scripts.size}{n}"
-    match tokens[n] {
-      :short => stem
-      :long(size) => stem + "é".repeat(size - stem.size)
-      :new_speaker => ">>{stem}"
-      :two_lines_long => stem.pad_end(64, 'x')
-      :mark(size) => marks[@scripts.size % 6..][..size]
-      :long_mark(size) => marks[..size]
-      :almost_mark => ".{stem}?"
-    }
-  })
-}
-
-fn Rehearsal.stroke(edit self, seat: Seat, stroke: Stroke) {
-  peer = @peer_at(seat)
-  match stroke {
-    :short_word(lead) => @words(peer, @time_for(lead), @spell([:short]))
-    :word(lead, token) => @words(peer, @time_for(lead), @spell([token]))
-    :words(lead, first, second) => @words(peer, @time_for(lead), @spell([first, second]))
-    :undo => {
-      @say(peer, "UNDO")
-      @model.undo(peer)
-    }
-    :break_line => {
-      @say(peer, "BREAK")
-      @model.break_line(peer)
-    }
-  }
-}
-
-fn Rehearsal.perform(edit self, deed: Deed) {
-  match deed {
-    :take_over(seat) => {
-      peer = @peer_at(seat)
-      if seat.greeting.starts_with("WRITER") {
-        @last_writer = seat
-        @last_to_take_over = peer
-      }
-
-      @say(peer, "TAKEOVER")
-      @model.take_over(peer)
-    }
-    :cue(seat, lead, length) => {
-      peer = @peer_at(seat)
-      @cue(peer, @time_for(lead), @phrase(length))
-    }
-    :cue_in_turn(lead, length) => @perform(:cue(@last_writer, lead, length))
-    :stroke(seat, stroke) => @stroke(seat, stroke)
-    :strokes_in_turn(strokes) => {
-      for (gap, stroke) in strokes {
-        @model.wait(gap.ms)
-        @stroke(@last_writer, stroke)
-      }
-    }
-    :status(seat) => {
-      peer = @peer_at(seat)
-      @say(peer, "STATUS")
-      @model.status(peer)
-    }
-    :come_or_go(seat, exit) => {
-      if @seated.swap_remove(seat) is some(peer) { @leave(peer, exit) } else { _ = @peer_at(seat) }
-    }
-  }
-}
-
-// Seats everyone, and gives ann the turn.
-fn Rehearsal.new() -> Rehearsal {
-  var rehearsal = Rehearsal {}
-  rehearsal.model.join("encoder", "ENCODER")  // `broadcast` connects this one.
-  rehearsal.model.wait(1)
-  for seat in Seat.all { _ = rehearsal.peer_at(seat) }
-  rehearsal.perform(:take_over(:ann))
-  rehearsal
-}
-
-// Runs the scripts on the real relay. Returns what each client heard, which the model has to match.
-fn Rehearsal.check(edit self) -> Transcripts {
-  @model.wait_until_all_aired()
-  run = broadcast(20m, @scripts)
-  for peer, lines in @model.heard { expect (peer, run.timed_lines(peer)) == (peer, lines) }
-  run
-}
-
-fn rehearse(deeds: [(Pause, Deed)]) -> Rehearsal {
-  var rehearsal = Rehearsal()
-  for (pause, deed) in deeds {
-    rehearsal.wait(pause + 1)
-    rehearsal.perform(deed)
-  }
-
-  rehearsal
-}
-
-fn check_against_model(deeds: [(Pause, Deed)]) -> Transcripts {
-  var rehearsal = rehearse(deeds)
-  rehearsal.check()
 }
 
 // Each shift begins with a takeover.
