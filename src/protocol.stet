@@ -1,5 +1,8 @@
 // The lines that clients send and receive.
-import unicode
+import ./characters {
+  has_blank, has_blank_spec, is_printable, is_printable_spec, shows_something, shows_something_spec,
+  with_ascii_spaces, with_ascii_spaces_spec,
+}
 import ./desk { Refusal }
 import ./program_time { Time }
 import ./screen { AiredLine }
@@ -37,10 +40,11 @@ pub type Message =
 
 pub fn parse_greeting(line: [u8]) -> Role? {
   claim (result == :encoder) == is_just(line, "ENCODER")
-  claim if result is some(:writer(name)) { line.word_list() == ["WRITER", name] and is_plain(name) }
   claim if result is some(:writer(name)) {
-    every point in utf8_chars(name) { not is_blank_point(point) }
+    line.word_list() == ["WRITER", name] and is_printable_spec(name)
   }
+
+  claim if result is some(:writer(name)) { not has_blank_spec(name) }
 
   match (try line.utf8()).words().list() {
     ["WRITER", name] if is_name(name) => :writer(name)
@@ -55,32 +59,6 @@ fn is_name(word: Str) -> Bool {
     and word.char_count() <= max_name_chars
     and is_printable(word)
     and not has_blank(word)
-}
-
-fn has_blank(text: Str) -> Bool {
-  claim result == any point in utf8_chars(text) { is_blank_point(point) }
-
-  text.char_list().any(c => is_blank(c))
-}
-
-fn is_blank(c: Char) -> Bool {
-  claim result == is_blank_point(Int(c))
-
-  c.is_space() or unicode.is_default_ignorable(c)
-}
-
-fn is_all_blank(text: Str) -> Bool {
-  claim result == not shows_something(text)
-
-  prove text.chars.remaining() == text.char_list()
-  text.chars.all(c => is_blank(c))
-}
-
-// A control character could be a command to the encoder, or to an operator's terminal.
-fn is_printable(word: Str) -> Bool {
-  claim result == is_plain(word)
-
-  not word.chars.any(c => c.is_unsafe_to_print())
 }
 
 pub fn parse_command(line: [u8]) -> Command fails Problem {
@@ -98,7 +76,7 @@ pub fn parse_command(line: [u8]) -> Command fails Problem {
 
   // No word that's only blanks goes on to take up the screen, or to be what `UNDO` takes back.
   claim if succeeds and result is :cue(_, text) | :words(_, text) {
-    every word in text.word_list() { shows_something(word) }
+    every word in text.word_list() { shows_something_spec(word) }
   }
 
   sent = line.utf8() else fail Problem.bad_text
@@ -117,42 +95,30 @@ pub fn parse_command(line: [u8]) -> Command fails Problem {
 
 // What follows such a carriage return may be meant as another command, which mustn't air as text.
 fn has_return_between_words(line: Str) -> Bool {
-  claim result == (line.parts('\r').count(part => shows_something(part)) > 1)
+  claim result == (line.parts('\r').count(part => shows_something_spec(part)) > 1)
 
   parts = line.split('\r').list()
-  parts.count(part => not is_all_blank(part)) > 1
+  parts.count(part => shows_something(part)) > 1
 }
 
-fn parse_caption(words: [Str]) -> Text fails Problem {
-  spec given = plainly_spaced(words.map(word => word.bytes).join(" ")).word_list()
-  spec shown = given.filter(word => shows_something(word))
-  claim succeeds == (shown.size > 0 and every word in given { is_plain(word) })
-  claim if succeeds { result.word_list() == shown }
+// Returns the words that show something, with one ASCII space between them.
+fn parse_caption(parts: [Str]) -> Text fails Problem {
+  spec all_words_spec = with_ascii_spaces_spec(parts.map(part => part.bytes).join(" ")).word_list()
+  spec visible_words_spec = all_words_spec.filter(word => shows_something_spec(word))
+  claim succeeds
+    == (visible_words_spec.size > 0 and every word in all_words_spec { is_printable_spec(word) })
+  claim if succeeds { result.word_list() == visible_words_spec }
 
-  spaced = with_plain_spaces(words.join(" "))
-  sent = spaced.words().list()
+  spaced = with_ascii_spaces(parts.join(" "))
+  all_words = spaced.words().list()
 
   // This comes first because direction marks are blanks too.
-  if not sent.all(word => is_printable(word)) { fail Problem.bad_text }
-  caption = sent.filter(word => not is_all_blank(word))
-  prove sent.map(word => word.bytes) == given
-  prove caption.map(word => word.bytes) == shown
-  if caption.is_empty() { fail Problem.bad_text }
-  caption.join(" ")
-}
-
-// Wrapping only breaks at an ASCII space, so that replaces the others at which a line may break.
-fn with_plain_spaces(text: Str) -> Text {
-  claim result.bytes == plainly_spaced(text)
-
-  spaced = Text.from_chars(text.char_list().map(c => if is_other_space(c) { ' ' } else { c }))
-  proof unicode.utf8_round_trips_text(spaced)
-  spaced
-}
-
-// These are Unicode's spaces beyond ASCII, apart from the no-break ones.
-fn is_other_space(c: Char) -> Bool {
-  Int(c) is 0x1680 | 0x2000..=0x2006 | 0x2008..=0x200a | 0x205f | 0x3000
+  if not all_words.all(word => is_printable(word)) { fail Problem.bad_text }
+  visible_words = all_words.filter(word => shows_something(word))
+  prove all_words.map(word => word.bytes) == all_words_spec
+  prove visible_words.map(word => word.bytes) == visible_words_spec
+  if visible_words.is_empty() { fail Problem.bad_text }
+  visible_words.join(" ")
 }
 
 fn parse_time(digits: Str) -> Time fails Problem {
@@ -167,61 +133,23 @@ pub spec fn is_just(line: [u8], word: [u8]) -> Bool { is_utf8(line) and line.wor
 pub spec fn is_captioned(line: [u8], verb: [u8]) -> Bool {
   is_utf8(line)
     and line.word_list().first() == verb
-    and line.parts('\r').count(part => shows_something(part)) <= 1
+    and line.parts('\r').count(part => shows_something_spec(part)) <= 1
     and cue_time_of(line) is some(time)
     and time < 1 << 53
     and caption_of(line).size > 0
-    and every word in words_after_time(line) { is_plain(word) }
-}
-
-pub spec fn is_plain(word: [u8]) -> Bool {
-  every point in utf8_chars(word) { not is_forbidden(point) }
-}
-
-spec fn is_forbidden(point: Int) -> Bool {
-  is_control = point is 0..=0x1f | 0x7f..=0x9f | 0x2028 | 0x2029
-  is_direction_mark = point is 0x61c | 0x200e | 0x200f | 0x202a..=0x202e | 0x2066..=0x2069
-  stands_for_bad_byte = point is 0x10fe80..=0x10feff
-  is_control or is_direction_mark or stands_for_bad_byte
-}
-
-spec fn shows_something(text: [u8]) -> Bool {
-  any point in utf8_chars(text) { not is_blank_point(point) }
-}
-
-spec fn is_blank_point(point: Int) -> Bool {
-  is_ascii_space = point is 0x9..=0xd | 0x20
-  is_line_break = point is 0x85 | 0x2028 | 0x2029
-  is_ascii_space
-    or is_line_break
-    or is_space_beyond_ascii(point)
-    or unicode.is_default_ignorable_spec(point)
+    and every word in words_after_time(line) { is_printable_spec(word) }
 }
 
 // These are the parts of a line such as `CUE 1500 Good evening.`
 pub spec fn cue_time_of(line: [u8]) -> Int? { (try line.word_list().get(1)).parse_digits(10) }
 
 pub spec fn caption_of(line: [u8]) -> List<List<u8>> {
-  words_after_time(line).filter(word => shows_something(word))
+  words_after_time(line).filter(word => shows_something_spec(word))
 }
 
 spec fn words_after_time(line: [u8]) -> List<List<u8>> {
   if line.word_list().size < 2 { return [] }
-  plainly_spaced(line.word_list()[2..].join(" ")).word_list()
-}
-
-spec fn plainly_spaced(text: [u8]) -> List<u8> {
-  unicode.utf8_of_chars(utf8_chars(text)
-    .map(point => if parts_words(point) { 0x20 } else { point }))
-}
-
-spec fn parts_words(point: Int) -> Bool {
-  is_no_break = point is 0xa0 | 0x2007 | 0x202f
-  is_space_beyond_ascii(point) and not is_no_break
-}
-
-spec fn is_space_beyond_ascii(point: Int) -> Bool {
-  point is 0xa0 | 0x1680 | 0x2000..=0x200a | 0x202f | 0x205f | 0x3000
+  with_ascii_spaces_spec(line.word_list()[2..].join(" ")).word_list()
 }
 
 // Returns the message without a line ending.

@@ -1,3 +1,5 @@
+import unicode
+
 expect parse_greeting("WRITER zoë") == :writer("zoë")
 expect parse_greeting("WRITER " + "n".repeat(32)) is some(:writer(_))
 expect parse_greeting("WRITER " + "n".repeat(33)) is none
