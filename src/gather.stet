@@ -1,4 +1,8 @@
 // Gathers the words that a writer sends one by one into full lines.
+//
+// An open line closes when its wait ends (`closes_at`), or when a word comes that goes on the next
+// line (`place_for`). Those two functions are the whole rule here. The desk also closes a line at
+// `BREAK`, at a cue and at the end of its writer's turn.
 import ./program_time { Time }
 import ./wrap { line_width }
 
@@ -8,19 +12,19 @@ const takes_words_for_ms = 3000
 // This leaves a whole pause after the line's last word, in which its mark may come.
 const max_open_ms = takes_words_for_ms + max_pause_ms
 
-const new_speaker_mark = ">>"
+const new_speaker_prefix = ">>"
 
 // A word keeps its own time, so that a mistyped one is taken back along with it. A mark is kept as
 // a word of its own, and is only joined to the one before it in the line's text.
 pub data Word { text: Text, time: Time }
 
 fn is_mark(word: Str) -> Bool {
-  claim result == is_punctuation(word)
+  claim result == is_mark_spec(word)
 
   word.bytes.all(c => c is '.' | ',' | '?' | '!' | ':' | ';')
 }
 
-spec fn is_punctuation(word: [u8]) -> Bool {
+spec fn is_mark_spec(word: [u8]) -> Bool {
   every c in word { ".,?!:;".bytes.has(c) }
 }
 
@@ -31,11 +35,8 @@ pub spec fn spelled(words: [List<u8>]) -> List<u8> {
 
   last = words.last() else return []
   earlier = spelled(words[..words.size - 1])
-  if words.size == 1 or is_punctuation(last) { earlier + last } else { earlier + [' '] + last }
+  if words.size == 1 or is_mark_spec(last) { earlier + last } else { earlier + [' '] + last }
 }
-
-// Returns how many characters a word adds to a line that already has one.
-fn added_width(word: Str) -> Int { word.char_count() + Int(not is_mark(word)) }
 
 spec fn width_of(words: [Word]) -> Int {
   if words.is_empty() { return 0 }
@@ -54,6 +55,30 @@ fn Line.new(take words: List<Word>) -> Line {
   chars = words.sum(word => word.text.char_count())
   spaces = words[1..].count(word => not is_mark(word.text))
   Line { words, width: chars + spaces }
+}
+
+// Returns how many characters the line would have with this word at its end.
+fn Line.width_with(self, word: Str) -> Int { @width + word.char_count() + Int(not is_mark(word)) }
+
+fn Line.has_room_for(self, word: Str) -> Bool { @width_with(word) <= line_width }
+
+fn Line.push(edit self, take word: Word) {
+  proved require word.text.size > 0 and not word.text.bytes.has(' ') and @has_room_for(word.text)
+  claim @words == old @words + [old word]
+
+  @width = @width_with(word.text)
+  @words.push(word)
+}
+
+// Returns a line of what follows the last space, which is the last word and any marks after it.
+fn Line.last_run(self) -> Line {
+  claim result.words.size <= @words.size
+    and result.words == @words[@words.size - result.words.size..]
+  claim result.width == last_run_width(@words)
+
+  start = @words.find_last_where(word => not is_mark(word.text)) else 0
+  proof last_run_starts_at(@words, start)
+  Line(@words[start..])
 }
 
 pub fn Line.text(self) -> Text {
@@ -79,10 +104,6 @@ pub fn Line.time(self) -> Time {
   @words.map(word => word.time).max() else panic("a line has a word")
 }
 
-fn Line.continues_with(self, word: Str) -> Bool {
-  @width + added_width(word) <= line_width and not word.starts_with(new_speaker_mark)
-}
-
 // Both times are by the relay's clock.
 pub data OpenLine { line: Line, opened_at: Time, edited_at: Time }
 
@@ -93,8 +114,27 @@ pub fn OpenLine.closes_at(self) -> Int {
   min(@edited_at + max_pause_ms, @opened_at + max_open_ms)
 }
 
-fn OpenLine.takes(self, word: Str, now: Time) -> Bool {
-  @line.continues_with(word) and (now < @opened_at + takes_words_for_ms or is_mark(word))
+// With `next_line_after`, these words go down from the end of the open line to start the next.
+type Place = same_line | next_line | next_line_after(Line)
+
+// Decides where a word goes, if it comes before the line's wait has ended.
+fn OpenLine.place_for(self, word: Str, now: Time) -> Place {
+  // A mark only starts a line by itself if no line could hold it with its word.
+  claim if is_mark_spec(word) and result is :next_line {
+    last_run_width(@line.words) + word.char_count() > 32
+  }
+
+  if is_mark(word) {
+    if @line.has_room_for(word) { return :same_line }
+
+    // Bringing its word down is no use if the mark wouldn't fit there either.
+    run = @line.last_run()
+    return if run.has_room_for(word) { :next_line_after(run) } else { :next_line }
+  }
+
+  if word.starts_with(new_speaker_prefix) { return :next_line }
+  if now >= @opened_at + takes_words_for_ms { return :next_line }
+  if @line.has_room_for(word) { :same_line } else { :next_line }
 }
 
 // Returns none if that was the only word.
@@ -137,29 +177,30 @@ spec fn last_run_width(words: [Word]) -> Int {
   decreases words.size
 
   last = words.last() else return 0
-  joined_to = if is_punctuation(last.text) { last_run_width(words[..words.size - 1]) } else { 0 }
+  joined_to = if is_mark_spec(last.text) { last_run_width(words[..words.size - 1]) } else { 0 }
   joined_to + last.text.char_count()
 }
 
 // This is true if `lower` begins with a mark that could have shared a line with what it belongs to.
 spec fn strands_mark(upper: [Word], lower: [Word]) -> Bool {
   lower.first() is some(word)
-    and is_punctuation(word.text)
+    and is_mark_spec(word.text)
     and last_run_width(upper) + word.text.char_count() <= 32
 }
 
-// Lines count from 0, so with an `after_line` of 1, the second line may begin with any mark.
-spec fn Gathered.keeps_marks_joined(self, after_line: Int) -> Bool {
+// This is true if no line from `from_line` on is parted from a mark that could have shared it.
+// Lines count from 0.
+spec fn Gathered.keeps_marks_joined(self, from_line: Int) -> Bool {
   lines = @lines()
   every at in 1..lines.size {
-    at <= after_line or not strands_mark(lines[at - 1].words, lines[at].words)
+    at <= from_line or not strands_mark(lines[at - 1].words, lines[at].words)
   }
 }
 
+// This is true if an open line that ends in a word stays open for a full second from now, so that
+// the limit on its age can't part that word from a mark that's still to come.
 spec fn Gathered.waits_for_mark(self, now: Time) -> Bool {
-  if @open is some(open)
-      and open.line.words.last() is some(last)
-      and not is_punctuation(last.text) {
+  if @open is some(open) and open.line.words.last() is some(last) and not is_mark_spec(last.text) {
     open.closes_at() == now + 1000
   }
 }
@@ -167,7 +208,7 @@ spec fn Gathered.waits_for_mark(self, now: Time) -> Bool {
 // This is true if the first line has nothing but marks after this many words.
 spec fn Gathered.has_only_marks_after(self, count: Size) -> Bool {
   @lines().first() is some(line)
-    and every at in count..line.words.size { is_punctuation(line.words[at].text) }
+    and every at in count..line.words.size { is_mark_spec(line.words[at].text) }
 }
 
 pub fn Gathered.line_count(self) -> Int {
@@ -198,10 +239,11 @@ pub fn gather(take open: OpenLine?, text: Str, time: Time, now: Time) -> Gathere
   spec is_aged = old open is some(was) and now >= was.opened_at + 3000
   claim if is_aged { result.has_only_marks_after(words_in(old open).size) }
 
-  // A mark is only parted from an open line's last word if no line could hold them both.
-  spec expired = Int(old open is some(was) and was.closes_at() <= now)
+  // A mark is only parted from an open line's last word if no line could hold them both. If line
+  // 0's wait has ended, it's no longer open, so this starts from line 1.
+  spec from_line = if old open is some(was) and was.closes_at() <= now { 1 } else { 0 }
   claim if every word in text.word_list() { word.char_count() <= 32 } {
-    result.keeps_marks_joined(after_line: expired)
+    result.keeps_marks_joined(from_line)
   }
 
   var gathered = Gathered { closed: [], open }
@@ -216,8 +258,8 @@ pub fn gather(take open: OpenLine?, text: Str, time: Time, now: Time) -> Gathere
     }
 
     invariant if every each in text.word_list() { each.char_count() <= 32 } {
-      gathered.keeps_marks_joined(after_line: expired)
-        and (gathered.open is not none or gathered.closed.size <= expired)
+      gathered.keeps_marks_joined(from_line)
+        and (gathered.open is not none or gathered.closed.size <= from_line)
         and every each in _rest.remaining() { each.char_count() <= 32 }
     }
 
@@ -227,36 +269,47 @@ pub fn gather(take open: OpenLine?, text: Str, time: Time, now: Time) -> Gathere
   gathered
 }
 
+// Its claims are those of `gather` for one word, so that the loop there can rely on them.
 fn Gathered.add(edit self, word: Str, time: Time, now: Time) {
   proved require word.size > 0 and not word.bytes.has(' ')
+
+  // The word goes last, with its time, and those before it stay as they were.
   claim texts_of(@words()) == texts_of((old self).words()) + wrap.pieces_of(word)
   claim grew_at(time, (old self).words(), @words())
 
+  // A word that fits on a line leaves one open for its marks. Marks that were joined stay joined,
+  // and so is this one, unless the line before it had already closed.
   claim if word.char_count() <= 32 {
-    @open is not none and every first: Int {
-      if (old self).keeps_marks_joined(first)
-          and (old @open is not none or old @closed.size <= first) {
-        @keeps_marks_joined(first)
+    @open is not none and every from_line: Int {
+      if (old self).keeps_marks_joined(from_line)
+          and (old @open is not none or old @closed.size <= from_line) {
+        @keeps_marks_joined(from_line)
       }
     }
   }
 
+  // Once the first line has closed, or been open for three seconds, it gains nothing but marks.
   claim if old @closed.size > 0 or old @open is some(was) and now >= was.opened_at + 3000 {
     every count: Size {
       if (old self).has_only_marks_after(count) { @has_only_marks_after(count) }
     }
   }
 
-  if is_mark(word) { @make_room_for(word, now) }
-  if edit @open is some(open) and open.takes(word, now) {
-    open.line.words.push(Word { text: word, time })
-    open.line.width += added_width(word)
-    open.edited_at = now
-    return
+  if edit @open is some(open) {
+    match take open.place_for(word, now) {
+      :same_line => {}
+      :next_line_after(run) => {
+        @closed.push(Line(open.line.words[..open.line.words.size - run.words.size]))
+        open = OpenLine { line: run, opened_at: now, edited_at: now }
+      }
+      :next_line => @close()
+    }
   }
 
-  @close()
-  if word.char_count() <= line_width {
+  if edit @open is some(open) {
+    open.line.push(Word { text: word, time })
+    open.edited_at = now
+  } else if word.char_count() <= line_width {
     line = Line([Word { text: word, time }])
     @open = OpenLine { line, opened_at: now, edited_at: now }
   } else {
@@ -268,31 +321,6 @@ fn Gathered.add(edit self, word: Str, time: Time, now: Time) {
   }
 }
 
-// If the open line has no room for this mark, its last word goes down to a new line, along with any
-// marks that it already has. That's no use if the mark wouldn't fit there either.
-fn Gathered.make_room_for(edit self, mark: Str, now: Time) {
-  proved require is_punctuation(mark)
-  claim @words() == (old self).words()
-  claim (@open is none) == (old @open is none)
-  claim every first: Int {
-    if (old self).keeps_marks_joined(first) { @keeps_marks_joined(first) }
-  }
-
-  claim if @open is some(open) {
-    open.line.continues_with(mark) or last_run_width(open.line.words) + mark.char_count() > 32
-  }
-
-  line = @open?.line else return
-  if line.continues_with(mark) { return }
-  start = line.words.find_last_where(word => not is_mark(word.text)) else 0
-  proof last_run_starts_at(line.words, start)
-  lower = Line(line.words[start..])
-  if not lower.continues_with(mark) { return }
-
-  @closed.push(Line(line.words[..start]))
-  @open = OpenLine { line: lower, opened_at: now, edited_at: now }
-}
-
 fn Gathered.close(edit self) {
   claim @words() == (old self).words()
 
@@ -302,8 +330,8 @@ fn Gathered.close(edit self) {
 proof fn last_run_starts_at(words: [Word], start: Int) {
   decreases words.size
   require 0 <= start < words.size
-  require start == 0 or not is_punctuation(words[start].text)
-  require every at in start + 1..words.size { is_punctuation(words[at].text) }
+  require start == 0 or not is_mark_spec(words[start].text)
+  require every at in start + 1..words.size { is_mark_spec(words[at].text) }
   claim last_run_width(words) == width_of(words[start..])
 
   if start < words.size - 1 { last_run_starts_at(words[..words.size - 1], start) }
