@@ -45,7 +45,7 @@ pub type Relay {
   claim every method except [disconnect, receive, run, take_over] { @desk.turn == old @desk.turn }
 
   // Text is only added or taken back by a client's line.
-  claim every method except [receive, run, submit, add_words, undo] {
+  claim every method except [receive, run, add_cue, add_words, undo] {
     @desk.written() == (old @desk).written()
   }
 
@@ -94,11 +94,11 @@ spec fn Relay.has_answered_cue(
   text: Str,
   now: Time,
 ) -> Bool {
-  is_accepted = earlier.desk.accepts(id, time, text, now)
+  is_accepted = earlier.desk.accepts_cue(id, time, text, now)
   @has_replied(earlier, id, is_accepted)
     and if is_accepted {
       earlier.role_of(id) is some(:writer(name))
-        and @desk.pending == earlier.desk.waiting() + desk.lines_of_cue(name, time, text)
+        and @desk.queue == earlier.desk.pending() + desk.lines_of_cue(name, time, text)
         and @desk.open_line is none
     }
 }
@@ -139,7 +139,7 @@ pub fn Relay.take_outputs(edit self) -> List<Output> {
   @outbox.take_waiting()
 }
 
-pub fn Relay.pending_lines(self) -> Int { @desk.waiting_count() }
+pub fn Relay.pending_count(self) -> Int { @desk.pending_count() }
 
 // Returns the new client's id, which no other has had.
 pub fn Relay.connect(edit self, now: Time) -> ClientId {
@@ -202,7 +202,7 @@ pub fn Relay.receive(edit self, id: ClientId, line: [u8], now: Time) {
   } else if protocol.is_just(line, "UNDO") {
     @desk.lacks_last_word_of(old @desk)
   } else {
-    @desk.written() == (old @desk).written() and @desk.waiting() == (old @desk).waiting()
+    @desk.written() == (old @desk).written() and @desk.pending() == (old @desk).pending()
   }
 
   // A writer who loses the turn is told who has it now. No other client hears of this line.
@@ -258,15 +258,15 @@ pub fn Relay.next_deadline(self, now: Time) -> Int? {
   deadlines.min()
 }
 
-// Does what's due at this time, and returns true if a line aired. Call it after each of a client's
+// Does what the clock calls for, and returns true if a line aired. Call it after each of a client's
 // events too.
 pub fn Relay.advance(edit self, now: Time) -> Bool {
   claim result == (old @desk).has_line_to_air(now)
-  claim @desk.open_line == if (old @desk).is_line_due(now) { none } else { old @desk.open_line }
+  claim @desk.open_line == if (old @desk).has_wait_ended(now) { none } else { old @desk.open_line }
   claim @desk.screen.aired.size == (old @desk).screen.aired.size + Int(result)
   claim @announced_live == @desk.live_name()
 
-  @desk.close_line_if_due(now)
+  @desk.close_line_if_wait_ended(now)
   has_aired = @air(now)
   @announce_live()
   @reject_silent_clients(now)
@@ -339,13 +339,13 @@ fn Relay.run(edit self, id: ClientId, role: Role, command: Command, now: Time) {
   } else if command is :undo {
     @desk.lacks_last_word_of(old @desk)
   } else {
-    @desk.written() == (old @desk).written() and @desk.waiting() == (old @desk).waiting()
+    @desk.written() == (old @desk).written() and @desk.pending() == (old @desk).pending()
   }
 
   match (command, role) {
     (:status, _) => @outbox.send(id, :status(@status(now)))
     (:take_over, :writer(name)) => @take_over(Writer { id, name })
-    (:cue(time, text), :writer(name)) => @submit(Writer { id, name }, time, text, now)
+    (:cue(time, text), :writer(name)) => @add_cue(Writer { id, name }, time, text, now)
     (:words(time, text), :writer(name)) => @add_words(Writer { id, name }, time, text, now)
     (:undo, :writer(_)) => @undo(id, now)
     (:break_line, :writer(_)) => @break_line(id)
@@ -359,7 +359,7 @@ fn Relay.status(self, now: Time) -> Status {
     clock: now,
     live: @desk.live_name(),
     turn: @desk.turn?.name,
-    pending_lines: @pending_lines(),
+    pending_lines: @pending_count(),
     encoders: @clients.count((_, client) => client is :greeted(:encoder)),
   }
 }
@@ -374,8 +374,8 @@ fn Relay.take_over(edit self, writer: Writer) {
   @outbox.send(writer.id, :ok)
 }
 
-fn Relay.submit(edit self, writer: Writer, time: Time, text: Str, now: Time) {
-  @desk.submit(writer, time, text, now) catch refusal {
+fn Relay.add_cue(edit self, writer: Writer, time: Time, text: Str, now: Time) {
+  @desk.add_cue(writer, time, text, now) catch refusal {
     return @outbox.send(writer.id, :refused(refusal))
   }
 

@@ -41,7 +41,7 @@ pub fn serve(listener: net.Conn) {
     }
   }
 
-  Log.line("stopping; lines that never aired: {server.relay.pending_lines()}")
+  Log.line("stopping; lines that never aired: {server.relay.pending_count()}")
   Net.close(listener)
   tasks.uncanceled(3s, () => server.close_all())
 }
