@@ -45,9 +45,7 @@ pub type Relay {
   claim every method except [disconnect, receive, run, take_over] { @desk.turn == old @desk.turn }
 
   // Text is only added or taken back by a client's line.
-  claim every method except [receive, run, add_cue, add_words, undo] {
-    @desk.written() == (old @desk).written()
-  }
+  claim every method except [receive, run] { @desk.written() == (old @desk).written() }
 
   // Messages only leave the outbox for the server.
   claim every method except [take_outputs] { @outbox.taken == old @outbox.taken }
@@ -342,16 +340,22 @@ fn Relay.run(edit self, id: ClientId, role: Role, command: Command, now: Time) {
     @desk.written() == (old @desk).written() and @desk.pending() == (old @desk).pending()
   }
 
-  match (command, role) {
-    (:status, _) => @outbox.send(id, :status(@status(now)))
-    (:take_over, :writer(name)) => @take_over(Writer { id, name })
-    (:cue(time, text), :writer(name)) => @add_cue(Writer { id, name }, time, text, now)
-    (:words(time, text), :writer(name)) => @add_words(Writer { id, name }, time, text, now)
-    (:undo, :writer(_)) => @undo(id, now)
-    (:break_line, :writer(_)) => @break_line(id)
-    (:take_over | :cue(_, _) | :words(_, _) | :undo | :break_line, :encoder | :operator) =>
-      @reject(id, :not_a_writer)
+  {
+    match (command, role) {
+      (:status, _) => return @outbox.send(id, :status(@status(now)))
+      (:take_over, :writer(name)) => @take_over(Writer { id, name })
+      (:cue(time, text), :writer(name)) => @desk.add_cue(Writer { id, name }, time, text, now)
+      (:words(time, text), :writer(name)) => @desk.add_words(Writer { id, name }, time, text, now)
+      (:undo, :writer(_)) => @desk.undo(id, now)
+      (:break_line, :writer(_)) => @desk.break_line(id)
+      (:take_over | :cue(_, _) | :words(_, _) | :undo | :break_line, :encoder | :operator) =>
+        return @reject(id, :not_a_writer)
+    }
+  } catch refusal {
+    return @outbox.send(id, :refused(refusal))
   }
+
+  @outbox.send(id, :ok)
 }
 
 fn Relay.status(self, now: Time) -> Status {
@@ -370,32 +374,4 @@ fn Relay.take_over(edit self, writer: Writer) {
   if @desk.take_over(writer) is some(outgoing) and outgoing.id != writer.id {
     @outbox.send(outgoing.id, :relieved(writer.name))
   }
-
-  @outbox.send(writer.id, :ok)
-}
-
-fn Relay.add_cue(edit self, writer: Writer, time: Time, text: Str, now: Time) {
-  @desk.add_cue(writer, time, text, now) catch refusal {
-    return @outbox.send(writer.id, :refused(refusal))
-  }
-
-  @outbox.send(writer.id, :ok)
-}
-
-fn Relay.add_words(edit self, writer: Writer, time: Time, text: Str, now: Time) {
-  @desk.add_words(writer, time, text, now) catch refusal {
-    return @outbox.send(writer.id, :refused(refusal))
-  }
-
-  @outbox.send(writer.id, :ok)
-}
-
-fn Relay.undo(edit self, id: ClientId, now: Time) {
-  @desk.undo(id, now) catch refusal { return @outbox.send(id, :refused(refusal)) }
-  @outbox.send(id, :ok)
-}
-
-fn Relay.break_line(edit self, id: ClientId) {
-  @desk.break_line(id) catch refusal { return @outbox.send(id, :refused(refusal)) }
-  @outbox.send(id, :ok)
 }
