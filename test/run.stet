@@ -29,18 +29,24 @@ fn join(port: net.Port, greeting: Str) -> Client {
   client
 }
 
-// Reads the next reply, and skips any notices before it.
-fn Client.reply(edit self) -> Text {
-  loop {
-    line = @receive()
-    if not line.starts_with("LIVE ") { return line }
-  }
+// Reads the next line other than `LIVE`, which can come at any time. It has to be `wanted`.
+fn Client.check_next(edit self, wanted: Str) {
+  var line = @receive()
+  while line.starts_with("LIVE ") { line = @receive() }
+  if line != wanted { panic("expected {wanted}, but got {line}") }
 }
 
 fn Client.check_reply(edit self, command: Str, wanted: Str) {
   @send(command)
-  reply = @reply()
-  if reply != wanted { panic("expected {wanted}, but got {reply}") }
+  @check_next(wanted)
+}
+
+// Returns a writer who has taken over, and an encoder.
+fn go_on_air(port: net.Port) -> (Client, Client) {
+  var ann = join(port, "WRITER ann")
+  encoder = join(port, "ENCODER")
+  ann.check_reply("TAKEOVER", "OK")
+  (ann, encoder)
 }
 
 fn check_reader_that_stops(port: net.Port) {
@@ -57,8 +63,7 @@ fn check_reader_that_stops(port: net.Port) {
 
 // Dropping a client is logged, and the log has no room for that line.
 fn check_captions_with_full_log(port: net.Port) {
-  var ann = join(port, "WRITER ann"), encoder = join(port, "ENCODER")
-  ann.check_reply("TAKEOVER", "OK")
+  var (ann, encoder) = go_on_air(port)
   check_reader_that_stops(port)
   ann.check_reply("CUE 0 Still here.", "OK")
   check_cues(edit encoder, ["Still here."])
@@ -74,7 +79,7 @@ fn check_handoff_when_full(port: net.Port) {
   ann.check_reply("CUE 0 Over to Bob.", "OK")
   bob.check_reply("TAKEOVER", "OK")
   bob.check_reply("CUE 0 Thank you.", "OK")
-  ann.check_reply("", "RELIEVED bob")
+  ann.check_next("RELIEVED bob")
   ann.check_reply("CUE 0 Too late.", "ERROR not_your_turn")
 
   wanted = ["Good evening, and welcome to the", "news at ten.", "Over to Bob.", "Thank you."]
@@ -89,12 +94,11 @@ fn check_handoff_when_full(port: net.Port) {
 
 // Lets a corrected line close by the real clock, and then fills the backlog with the longest lines.
 fn check_words(port: net.Port) {
-  var ann = join(port, "WRITER ann"), encoder = join(port, "ENCODER")
-  ann.check_reply("TAKEOVER", "OK")
+  var (ann, encoder) = go_on_air(port)
 
   // These go in one write, so that a slow machine can't close the line between them.
   ann.send("WORDS 0 Good evening, whales\nUNDO\nWORDS 0 Wales.")
-  for _ in 0..3 { ann.check_reply("", "OK") }
+  for _ in 0..3 { ann.check_next("OK") }
   check_cues(edit encoder, ["Good evening, Wales."])
   ann.check_reply("UNDO", "ERROR too_late")
 
@@ -107,10 +111,9 @@ fn check_words(port: net.Port) {
 
 // Joins marks by the real clock, and then fills the backlog with as many as a command can hold.
 fn check_marks(port: net.Port) {
-  var ann = join(port, "WRITER ann"), encoder = join(port, "ENCODER")
-  ann.check_reply("TAKEOVER", "OK")
+  var (ann, encoder) = go_on_air(port)
   ann.send("WORDS 0 Well , what else can you tell us\nWORDS 0 ? !\nUNDO")
-  for _ in 0..3 { ann.check_reply("", "OK") }
+  for _ in 0..3 { ann.check_next("OK") }
   check_cues(edit encoder, ["Well, what else can you tell", "us?"])
 
   longest = "WORDS 30000" + " .".repeat(506)
@@ -120,8 +123,7 @@ fn check_marks(port: net.Port) {
 
 // Sends the longest lines of blanks, of carriage returns and of accents.
 fn check_odd_text(port: net.Port) {
-  var ann = join(port, "WRITER ann"), encoder = join(port, "ENCODER")
-  ann.check_reply("TAKEOVER", "OK")
+  var (ann, encoder) = go_on_air(port)
   ann.check_reply("CUE 0" + " \u{a0}".repeat(339), "ERROR bad_text")
   ann.check_reply("CUE 0" + "\ra".repeat(509), "ERROR bad_text")
   ann.check_reply("CUE 0 Clear." + "\r".repeat(1011), "OK")
@@ -183,8 +185,7 @@ fn with_relay<E>(port: net.Port, launch: Launch, stop_with: unix.SignalKind, che
 // A hangup doesn't end a relay that was started under nohup.
 fn check_nohup(port: net.Port) {
   relay = start_relay(port, :nohup)
-  var ann = join(port, "WRITER ann"), encoder = join(port, "ENCODER")
-  ann.check_reply("TAKEOVER", "OK")
+  var (ann, encoder) = go_on_air(port)
   if Exec.signal(relay, :hup, false) is not :done { panic("the relay couldn't be signaled") }
   ann.check_reply("WORDS 0 Still here.", "OK")
   check_cues(edit encoder, ["Still here."])
