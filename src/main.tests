@@ -1,5 +1,6 @@
 // These tests run the real main on a simulated network and clock.
-import server/scenarios { checkpoint, close, send_sigterm, wait, write_bytes }
+import unix
+import server/scenarios { close, wait, write_bytes }
 
 const idle_status = "STATUS clock=T live=- turn=- pending=0 encoders=0\n"
 
@@ -209,41 +210,33 @@ test "an operator is told when the live writer drops out" with scenarios {
   })
 }
 
-test "a shutdown closes the connections, and logs what never aired" with scenarios {
-  with_relay(() => {
-    _ = send("encoder", "ENCODER\n")
-    _ = send("ann", "WRITER ann\nTAKEOVER\nCUE 20000 Not yet.\n")
-    since = checkpoint()
-    send_sigterm()
-    expect since.exit_codes() == [0]
-    expect since.was_logged("lines that never aired: 1")
-    reply = write_bytes("encoder", "", 1s)
-    expect reply.bytes().is_empty() and reply.is_closed()
-  })
-}
-
-test "a shutdown counts an open line among those that never aired" with scenarios {
-  with_relay(() => {
-    _ = send("ann", "WRITER ann\nTAKEOVER\nCUE 20000 Not yet.\nWORDS 0 Nor this\n")
-    since = checkpoint()
-    send_sigterm()
-    expect since.was_logged("lines that never aired: 2")
-  })
-}
-
-test "SIGHUP stops the relay as SIGTERM and Ctrl-C do" with scenarios {
+// Signals the relay after ann has sent these commands. It has to close every connection, log this
+// many lines as unaired and exit with 0.
+fn check_shutdown(commands: [Str], signal: unix.SignalKind, unaired_lines: Int) {
+  // Only a relay that's started as a command can be sent any signal but SIGTERM.
   scenarios.run(main, autostart: false, () => {
     relay = scenarios.start_command("--listen 127.0.0.1:8090")
     wait(1s)
     _ = send("encoder", "ENCODER\n")
-    expect send("ann", "WRITER ann\nTAKEOVER\nCUE 9000 x\n").ends_with("OK\nOK\nLIVE ann\n")
-    relay.signal(each(:hup, :term, :int))
+    expect talk("ann", "WRITER ann\nTAKEOVER\n") == "WELCOME T\nLIVE -\nOK\nLIVE ann\n"
+    for command in commands { expect send("ann", "{command}\n") == "OK\n" }
+
+    relay.signal(signal)
     for client in ["encoder", "ann"] {
       reply = write_bytes(client, "", 1s)
       expect reply.bytes().is_empty() and reply.is_closed()
     }
 
     expect relay.wait_for_exit(5s) == 0
-    expect relay.stderr().contains("stopping; lines that never aired: 1\n")
+    expect relay.stderr().contains("stopping; lines that never aired: {unaired_lines}\n")
   })
+}
+
+test "SIGTERM, SIGHUP and Ctrl-C each close the connections, and log what never aired"
+    with scenarios {
+  check_shutdown(["CUE 9000 x"], each(:term, :hup, :int), unaired_lines: 1)
+}
+
+test "a shutdown counts an open line among those that never aired" with scenarios {
+  check_shutdown(["CUE 20000 Not yet.", "WORDS 0 Nor this"], :term, unaired_lines: 2)
 }
