@@ -1,18 +1,48 @@
 # Live caption relay
 
-A TCP server that takes timed captions from stenographers, and passes them to a broadcast encoder. It wraps their text, gathers single words and their punctuation into lines, shifts late cues to valid times, and lets one writer take over from another in mid-program.
+Stenographers caption a live broadcast in shifts, so one often has to hand over to the next in the middle of a program. This relay is the TCP server that stands between them and the broadcast encoder. It takes text from one writer at a time, breaks it into lines, and tells the encoder when to show each one. An operator can connect to see who is live.
 
-    stet build
-    tmp/main --listen 127.0.0.1:7000
+The relay makes these promises about the screen, even during a handoff:
+- The screen never shows more than two lines, and no line has more than 32 characters.
+- Lines air in the order that they were accepted, and each starts later than the one before it. So all of the outgoing writer's text airs before any of the incoming writer's.
+- No line airs before the time that its writer gave it. If it's late, or the screen is full, it airs as soon as it can.
+- A line stays up for 60 ms for each character, and for at least a second. It never leaves before the line above it.
 
-There's no sign-in, so listen only on a network that you trust. To put a caption on air, run this in bash:
+## Running a handoff
+Build the relay with `stet build`. Then paste all of this into bash at once. It needs just one terminal, since it starts the relay in the background, and it takes about ten seconds.
 
-    exec 3<>/dev/tcp/127.0.0.1/7000; echo ENCODER >&3; head -n 1 <&3
-    exec 4<>/dev/tcp/127.0.0.1/7000
-    printf 'WRITER ann\nTAKEOVER\nCUE 0 Good evening, and welcome to the news at ten.\n' >&4
-    head -n 1 <&3
+    tmp/main --listen 127.0.0.1:7000 &
+    relay=$!
+    sleep 1
 
-The encoder gets a line such as `CUE 5210 7130 Good evening, and welcome to the`.
+    # Connect an encoder, and the writers ann and bob.
+    exec 3<>/dev/tcp/127.0.0.1/7000 4<>/dev/tcp/127.0.0.1/7000 5<>/dev/tcp/127.0.0.1/7000
+    echo 'ENCODER' >&3
+    echo 'WRITER ann' >&4
+    echo 'WRITER bob' >&5
+
+    # Ann takes the first turn, and sends a cue for 4 seconds after the relay's start.
+    echo 'TAKEOVER' >&4
+    echo 'CUE 4000 Good evening, and welcome to the news at ten.' >&4
+    sleep 1
+
+    # Bob takes over before it has aired, and sends a cue to air as soon as it can.
+    echo 'TAKEOVER' >&5
+    echo 'CUE 0 Our top story tonight.' >&5
+    sleep 6
+
+    # Stop the relay, and print the cues that the encoder got.
+    kill $relay
+    grep CUE <&3
+    exec 3>&- 4>&- 5>&-
+
+Besides the relay's own two messages, that prints the lines below, though the times may be a few milliseconds later. Each gives when a line appears and when it leaves. Ann's cue is wrapped onto two lines, and Bob's waits until they've left.
+
+    CUE 4000 5920 Good evening, and welcome to the
+    CUE 4001 5920 news at ten.
+    CUE 5920 7240 Our top story tonight.
+
+There's no sign-in, and anyone who can reach the port can take over. So listen only on a network that you trust.
 
 ## Protocol
 Messages are lines of UTF-8, and only a line feed ends one. A carriage return at a line's start or end is ignored, and a tab is a space. Times are milliseconds since the relay started.
@@ -58,7 +88,7 @@ A **blank** is a Unicode space, including the no-break ones, or a character that
 In both `CUE` and `WORDS`, a word of over 32 characters is cut, and each piece starts a line. The cut goes at the last place within 32 characters that isn't just before an **accent**, which is any character in Unicode's general category M. If there's no such place, it goes at 32. A character is a code point, so a cut can still fall inside a Thai word or a joined emoji.
 
 ### Writing word by word
-Each cue gets lines of its own, so send single words by `WORDS`. They're gathered in an open line, which can be corrected, and doesn't air until it closes. That happens at the first of these:
+Each cue gets lines of its own, and at most two lines can air each second, so send single words by `WORDS`. They're gathered in an open line, which can be corrected, and doesn't air until it closes. That happens at the first of these:
 - The next word would take it past 32 characters, or begins with `>>`, which marks a new speaker. That word opens the next line. A mark brings its word along, as described below.
 - The line has been open for 3 seconds, and a word comes that isn't a mark. That word opens the next line. Until the line closes, marks and `UNDO` reach it as usual.
 - A second has passed since the last accepted `WORDS` or `UNDO`, or 4 seconds since the line was opened. Both waits go by the relay's clock, and a command that arrives just as one ends finds the line closed.
@@ -91,49 +121,42 @@ If the open line has no room for a mark, its last word and any marks after that 
 | 2600 | | | `CUE 2600 3600 of?` |
 
 ## What's proved
+`stet prove` shows that these hold for every input, from a client's whole line to the message that's handed to a connection.
+
 **The screen**
-- Each line that airs starts later than the one before it, whoever wrote them, and no more than two are ever shown at once.
-- A line never airs before its own time, or in the past. Once that time has come and the lines ahead of it have aired, it only waits for room on the screen, or for a millisecond so that no two start together.
+- Each line starts later than the one before it, has at most 32 characters, and stays up for one to two seconds. No more than two are shown at once.
+- No line airs before its cue's time, or that of any word in it. Once it's due and is next, it only waits for room, or for a millisecond so that no two start together.
 
 **The text**
-- A client's message is read as `CUE` or `WORDS` exactly when it's that word, a time and some printable words that aren't all blanks, with no carriage return between any two of those. No text or name that's accepted has a control character or a direction mark.
-- A word that's only blanks is left out of the text, and no other word is. Below, such a word doesn't count as one that she sent. No name that's accepted has a blank.
-- A cue is accepted exactly when it's its writer's turn, it isn't too far ahead, and it fits in the backlog. Then she gets `OK`, and all the words that she sent are queued in order, after any open line, with her name and her time. Otherwise she gets an error.
-- Wrapping gives lines of at most 32 characters. Only a word that's longer than a line is split, and it loses nothing. It's cut where "Long words" says, so a letter is only parted from its accents if they wouldn't fit on one line. Any space ends a word, except a no-break or zero-width one.
-- Accepted lines leave the queue only by airing, once each and in order. So at a handoff no cue is cut in two, and the outgoing writer's text comes first.
+- `CUE` and `WORDS` are accepted exactly when they're well formed, in turn, not too far ahead and within the backlog's 128 lines. A refused command leaves the text, the turn and both waits as they were.
+- Accepted words are queued in order, and lines leave the queue only by airing, once each and in order. So the outgoing writer's text comes first.
+- Only a word of blanks is left out, and only a word of over 32 characters is cut, where "Long words" says. No text or name has a control character or a direction mark, and no name has a blank.
 
-**Word by word,** where a mark counts as a word
-- `WORDS` is accepted exactly when it's its writer's turn, it isn't too far ahead, and the lines that it makes fit in the backlog. Then she gets `OK`, and all her words follow those already accepted, in order. Otherwise she gets an error.
-- `UNDO` gets `OK` exactly when it's her turn, a line is open and neither wait has ended. It removes that line's last word and no other. Nothing but `CUE`, `WORDS` and `UNDO` adds or removes a word, and a command that doesn't get `OK` leaves the text, the turn and both waits as they were.
-- A gathered line has at most 32 characters. When it closes, it joins the same queue as cues do, and never airs before the time of any word in it. It's only tested that its time isn't later than its words ask for.
-- A gathered line's text is exactly its words, with no space before a mark or at the start, and one before every other word.
-- A mark that's sent while a line is open stays on the same line as what came before it, unless a word and its marks would be over 32 characters. If the same `WORDS` also has a word of over 32 characters, that's only tested.
-- No line stays open past `BREAK`, an accepted cue or the end of its writer's turn. When the relay checks the clock, it closes the line if either wait has ended, and otherwise leaves it open. Adding or removing a word never restarts a line's 3 or 4 seconds.
-- A line that has been open for 3 seconds takes nothing but marks. After any other word, the 4-second limit never cuts short the second in which its mark may come.
-- At most 128 lines are waiting, counting an open one.
+**The open line**
+- `UNDO` is accepted exactly when it's in turn, a line is open and neither wait has ended. It removes just the last word or mark.
+- A mark has no space before it. In a `WORDS` whose words each fit on a line, it stays with what came before it in the open line, unless no line could hold them both.
+- After 3 seconds a line takes only marks, and any other word leaves a full second for its mark.
+- A line closes at `BREAK`, at an accepted cue, when its writer's turn ends, and when the relay checks the clock after either wait has ended.
 
 **The clients**
-- Each line that airs is sent once, in order, to every encoder that has greeted the relay and hasn't left, and to nobody else.
-- Any writer's `TAKEOVER` gives her the turn, and she keeps it until another takes over or she leaves. The writer who had it is sent `RELIEVED`, even if they have the same name. Only a connected writer can have the turn.
-- The live writer is the author of the next line to air, or if none is waiting, whoever has the turn. `STATUS` names her, and whose turn it is. For a line gathered from `WORDS`, it's only tested that it carries the right name.
-- When the relay checks the clock, it airs the next line if that's due. After that, the last `LIVE` that each writer and operator was sent names the live writer.
-- The relay's messages are passed to their clients' connections once each and in order. A connection with no room for one is dropped, so it never skips a message.
+- Each line that airs is sent once, in order, to every encoder that has greeted the relay and hasn't left, and to nobody else. A connection with no room for a message is dropped, so it never skips one.
+- Any writer's `TAKEOVER` gives her the turn, until another takes over or she leaves. The writer who had it is sent `RELIEVED`.
+- `STATUS` and `LIVE` give the name on the first queued line, or else that of whoever has the turn. A cue's lines have their writer's name.
 
 No index or sum in the relay's own code can fail, apart from its count of connections.
 
 ## What's only tested
-The proofs begin at a whole line from a client, and end when a message is passed to `conns`, which writes to the sockets. They take the time as given, and go by Stet's Unicode tables for which characters are accents or default-ignorable. Besides the gaps named above, these are only tested:
-- Cutting a connection's bytes into lines, matching them to a client, and noticing that it has left.
-- Reading the clock, checking it after each event and whenever a line is due to air or to close, and writing a line at once while many clients keep the relay busy.
-- That a writer's or an operator's greeting is accepted, and that `TAKEOVER` and a bad line each get a reply.
-- That a client who has greeted the relay stays connected, even after a bad line.
-- How messages are spelled, which error a bad line or a refused command gets, the clock and the counts in `STATUS`, and that `LIVE` isn't repeated.
-- That a line is filled with as many words as fit, that each piece of a long word starts one, and just how long it stays up.
-- That a word only goes down with a mark when the line has no room.
-- That `>>` starts a new line, that all the pieces of a long word close at once, and that `WORDS` restarts the one-second wait.
-- The timeouts, the limits on connections and names, that neither a client who stops reading nor a full log holds anyone up, and shutdown.
+The proofs take the time as given, and rely on Stet's Unicode tables. These are only tested:
+- The server splits each connection's bytes into lines, notices who has left, and checks the clock on time even when it's busy.
+- Writers and operators are welcomed, `TAKEOVER` and bad lines get replies, and a bad line doesn't end a greeted connection.
+- Messages are spelled as shown, with the right errors, clock and counts, and `LIVE` isn't repeated.
+- A line has as many words as fit, and stays up for exactly as long as promised. Each piece of a long word starts a line.
+- A line from `WORDS` has its writer's name, and its time is no later than its words ask for.
+- A mark stays with its word when the same `WORDS` has a word of over 32 characters. A word only goes down with its mark when the line is full.
+- `>>` starts a line, a long word's pieces all close at once, and `WORDS` restarts the one-second wait.
+- Timeouts, shutdown and the limits on connections and names work, and neither a stuck client nor a full log delays anyone.
 
-Scripted and generated handoffs run on a simulated network, where the first rule above is checked at every step against what an encoder receives. In some, writers send cues, words and marks and use `UNDO`, clients come and go, and all that each client hears has to match a plain model (src/model.tests) to the millisecond. test/run.stet runs a handoff on the built relay with all its connections in use, and fills its backlog with the longest `WORDS` of words, of marks and of accents. It also sends it SIGHUP, with and without `nohup`.
+The tests in src/simulated run scripted and generated programs on a simulated network, and check the encoder's screen at every step. Many also compare all that each client hears with a plain model, src/model.tests. test/run.stet tries the built relay at its limits. `stet test --scripts` runs them all.
 
 ## What's checked at run time
 The server panics if its clock is out of range, if a connection that it has accepted doesn't fit, or if data comes from one that it doesn't know. It also checks that a gathered line has a word, though that's proved.
